@@ -1,0 +1,14 @@
+# Notes
+
+## Open questions
+- **Is a lone study decisive?** Leaving it out leaves no interval at all. No evidence can't rule out "no effect", so a lone study is called decisive exactly when its own interval excludes no effect.
+- **Does a study on another scale stop the analysis?** It doesn't. The caller names the scale, and a study that can't be put on it is excluded with that reason.
+- **Is the range for the next study about its true effect, or about what it will measure?** Both are given. The second needs the standard error that the next study will have.
+
+## Rules that must always hold
+1. Every study that I pass is either weighted or excluded with a reason. None is lost, and none is counted twice.
+2. Studies on incompatible scales, or in different units, are never pooled.
+3. If my counts were corrected for a zero, the result says so, and by how much. Counts without a zero are never changed.
+4. A study is called decisive exactly when leaving it out changes whether the interval includes no effect.
+5. The result without a study is the one that I'd get by running the analysis again without it.
+6. Bad numbers in one study never spoil the rest: the pooled effect is a finite number between the smallest and largest estimates, and the weights add up to 1.
