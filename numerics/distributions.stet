@@ -1,0 +1,81 @@
+// The tails of the normal, Student's t and chi-squared distributions.
+import ./search
+
+pub type Degrees = Int where it >= 1
+
+// The distribution of an estimate's error, measured in standard errors.
+pub type Distribution = normal | student(Degrees)
+
+// The widest critical value is 6e15, for one degree of freedom and the last float below 1.
+const beyond_any_critical_value = 1e17
+
+// The continued fraction settles in under 100 steps for any count of studies that fits in memory.
+const max_fraction_steps = 10_000
+
+// Returns the chance of a value at least this far from 0, in either direction.
+pub fn Distribution.two_sided_p(self, statistic: F64) -> F64 {
+  match self {
+    :normal => (statistic.abs() / 2.0.sqrt()).erfc()
+    :student(degrees) => student_two_sided_p(statistic, F64(degrees))
+  }
+}
+
+// Returns the distance from 0 within which this share of the distribution lies.
+pub fn Distribution.critical_value(self, confidence: F64) -> F64 {
+  search.crossing(0.0, beyond_any_critical_value, x => @two_sided_p(x) <= 1.0 - confidence)
+}
+
+// Returns the chance of a value at least this large. For whole degrees of freedom that's a finite
+// sum of positive terms, so even a tiny tail keeps its digits.
+pub fn chi_squared_p(statistic: F64, degrees: Degrees) -> F64 {
+  half = statistic / 2.0
+  if half <= 0.0 { return 1.0 }
+
+  is_odd = degrees % 2 == 1
+  ln_half = half.ln()
+  var tail = if is_odd { half.sqrt().erfc() } else { 0.0 }
+  for term in 0..degrees / 2 {
+    power = F64(term) + if is_odd { 0.5 } else { 0.0 }
+    tail += (power * ln_half - half - (power + 1.0).ln_gamma()).exp()
+  }
+
+  min(tail, 1.0)  // Rounding can carry the sum just past 1.
+}
+
+// This is the regularized incomplete beta function I(x; degrees / 2, 1 / 2).
+fn student_two_sided_p(statistic: F64, degrees: F64) -> F64 {
+  square = statistic * statistic
+  x = degrees / (degrees + square)
+  rest = square / (degrees + square)  // This is 1 - x, without the cancellation.
+  a = degrees / 2.0
+  b = 0.5
+  ln_beta = a.ln_gamma() + b.ln_gamma() - (a + b).ln_gamma()
+  front = (b * rest.ln() - a * (square / degrees).log1p() - ln_beta).exp()
+
+  // The fraction only settles quickly on one side of the distribution's peak.
+  if x < (a + 1.0) / (a + b + 2.0) {
+    front * beta_fraction(x, a, b) / a
+  } else {
+    1.0 - front * beta_fraction(rest, b, a) / b
+  }
+}
+
+// Evaluates the continued fraction of DLMF 8.17.22 by Lentz's method.
+fn beta_fraction(x: F64, a: F64, b: F64) -> F64 {
+  var upper = 1.0, lower = 1.0 / (1.0 - (a + b) * x / (a + 1.0))
+  var fraction = lower
+  for step in 1..=max_fraction_steps {
+    m = F64(step)
+    even = m * (b - m) * x / ((a + 2.0 * m - 1.0) * (a + 2.0 * m))
+    odd = -(a + m) * (a + b + m) * x / ((a + 2.0 * m) * (a + 2.0 * m + 1.0))
+    for term in [even, odd] {
+      upper = 1.0 + term / upper
+      lower = 1.0 / (1.0 + term * lower)
+      fraction *= upper * lower
+    }
+
+    if (upper * lower).is_near(1.0, 1e-14) { return fraction }
+  }
+
+  panic("the incomplete beta function's continued fraction always settles")
+}

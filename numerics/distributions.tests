@@ -1,0 +1,56 @@
+// The expected values were worked out to 50 digits with mpmath.
+
+fn agrees(got: F64, expected: F64) -> Bool { got.is_near(expected, expected * 1e-10) }
+
+fn student_p(statistic: F64, degrees: Degrees) -> F64 {
+  Distribution.student(degrees).two_sided_p(statistic)
+}
+
+test "the normal distribution" {
+  expect Distribution.normal.two_sided_p(0.0) == 1.0
+  expect agrees(Distribution.normal.two_sided_p(-10.0), 1.5239706048321e-23)
+  expect agrees(Distribution.normal.critical_value(0.95), 1.9599639845401)
+  expect agrees(Distribution.normal.critical_value(0.99), 2.5758293035489)
+}
+
+test "the tails of Student's t" {
+  expect student_p(0.0, 4) == 1.0
+  expect agrees(student_p(0.5, 1), 0.70483276469913)
+  expect agrees(student_p(-2.0, 2), 0.18350341907227)
+  expect agrees(student_p(1.7, 5), 0.14987678684832)
+  expect agrees(student_p(3.5, 12), 0.0043818694317481)
+  expect agrees(student_p(40.0, 30), 1.3726045194406e-27)
+  expect agrees(student_p(1.96, 10_000), 0.050023520231833)
+  expect agrees(student_p(1e30, 3), 2.2053155816872e-90)
+}
+
+test "the critical values of Student's t" {
+  expect agrees(Distribution.student(1).critical_value(0.95), 12.706204736175)
+  expect agrees(Distribution.student(2).critical_value(0.95), 4.3026527297495)
+  expect agrees(Distribution.student(11).critical_value(0.95), 2.2009851600916)
+  expect agrees(Distribution.student(1000).critical_value(0.95), 1.9623390808264)
+  expect Distribution.student(1).critical_value(1.0.nextafter(0.0)) < beyond_any_critical_value
+}
+
+test "Student's tail falls steadily, and is heavier than the normal one" {
+  degrees = each(1, 2, 3, 10, 101, 5000, 1_000_000)
+  var previous = 1.0
+  for step in 1..=600 {
+    statistic = F64(step) / 100.0
+    p = student_p(statistic, degrees)
+    expect Distribution.normal.two_sided_p(statistic) < p < previous
+    previous = p
+  }
+}
+
+test "the tail of chi-squared" {
+  expect chi_squared_p(0.0, 3) == 1.0
+  expect agrees(chi_squared_p(3.84, 1), 0.050043521248705)
+  expect agrees(chi_squared_p(1.0, 2), 0.60653065971263)
+  expect agrees(chi_squared_p(7.5, 3), 0.057558451972636)
+  expect agrees(chi_squared_p(4.0, 9), 0.91141252683168)
+  expect agrees(chi_squared_p(152.233, 12), 1.9967721373353e-26)
+  expect agrees(chi_squared_p(5100.0, 5000), 0.1586393486194)
+  expect agrees(chi_squared_p(1000.0, 1), 1.7958327848007e-219)
+  expect chi_squared_p(1e200, 7) == 0.0
+}
