@@ -1,0 +1,66 @@
+// What a study reports, and how that becomes an effect on a common scale or a reason to exclude it.
+import ./scales { Scale }
+
+// Within these, the square of a weight times the square of a distance still fits in a float.
+const largest_magnitude = 1e50
+const smallest_error = 1e-50
+
+// The name is only a label, and needn't be unique.
+pub data Study { name: Text, evidence: Evidence }
+
+pub type Evidence = estimate(Estimate)
+
+// A ratio has to be given as its logarithm, with the standard error of that logarithm.
+pub data Estimate { scale: Scale, value: F64, standard_error: F64 }
+
+// A study's evidence, on the scale of the analysis.
+pub data Effect { value: F64, standard_error: F64 }
+
+// Why a study gets no weight.
+pub type Exclusion =
+  | incompatible_scale
+  | not_finite
+  | error_not_positive
+  | impossible_value
+  | out_of_range
+
+pub Exclusion is Shown {
+  fn text(self) -> Text {
+    match self {
+      :incompatible_scale => "it can't be put on the scale of the analysis"
+      :not_finite => "one of its numbers is infinite or isn't a number"
+      :error_not_positive => "its standard error is zero or negative"
+      :impossible_value => "its estimate is outside what the scale allows"
+      :out_of_range => "its numbers are over 1e50, or its standard error is under 1e-50"
+    }
+  }
+}
+
+// A study that reports an estimate and its standard error.
+pub fn Study.estimate(name: Str, take scale: Scale, value: F64, standard_error: F64) -> Study {
+  Study { name, evidence: :estimate(Estimate { scale, value, standard_error }) }
+}
+
+// Puts the evidence on this scale, or fails with the reason that it can't be weighted there.
+pub fn Evidence.effect_on(self, scale: Scale) -> Effect fails Exclusion {
+  effect = match self {
+    :estimate(estimate) => estimate.effect_on(scale)
+  }
+
+  if effect.standard_error <= 0.0 { fail :error_not_positive }
+  if not effect.is_in_range() { fail :out_of_range }
+  effect
+}
+
+fn Effect.is_in_range(self) -> Bool {
+  @value.abs() <= largest_magnitude and smallest_error <= @standard_error <= largest_magnitude
+}
+
+fn Estimate.effect_on(self, scale: Scale) -> Effect fails Exclusion {
+  if @scale != scale { fail :incompatible_scale }
+  if not (@value.is_finite() and @standard_error.is_finite()) { fail :not_finite }
+
+  // This is usually a percentage, which would swamp the studies that gave a fraction.
+  if scale is :risk_difference and @value.abs() > 1.0 { fail :impossible_value }
+  Effect { value: @value, standard_error: @standard_error }
+}
