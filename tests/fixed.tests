@@ -1,0 +1,55 @@
+import pooling { Excluded, Interval, NothingToPool, Options, Study, pool }
+import ./helpers { grams, in_grams, spans }
+
+const fixed = Options {}
+
+test "studies are weighted by their precision" {
+  analysis = pool(in_grams([(1.0, 1.0), (6.0, 0.5)]), grams(), fixed)
+  expect analysis.weighted.map(study => study.weight) == [0.2, 0.8]
+  expect analysis.pooled.study_count == 2
+  expect analysis.pooled.estimate == 5.0
+  expect analysis.pooled.standard_error == 0.2.sqrt()
+  expect spans(analysis.pooled.interval, 4.123477459, 5.876522541)
+}
+
+test "the interval has the confidence that was asked for" {
+  pooled = pool(in_grams([(2.0, 1.0)]), grams(), Options { ..fixed, confidence: 0.99 }).pooled
+  expect spans(pooled.interval, -0.575829304, 4.575829304)
+  expect pooled.p_value.is_near(0.045500264, 1e-9)
+}
+
+test "an interval that only touches no effect includes it" {
+  expect Interval { low: 0.0, high: 1.0 }.includes_no_effect()
+  expect Interval { low: -1.0, high: -0.0 }.includes_no_effect()
+  expect not Interval { low: 1e-300, high: 1.0 }.includes_no_effect()
+  expect not Interval { low: -2.0, high: -1.0 }.includes_no_effect()
+}
+
+test "a study that can't be pooled is excluded with its reason, and changes nothing" {
+  given = [
+    Study.estimate("ounces", :mean_difference("oz"), 90.0, 0.1),
+    Study.estimate("good", grams(), 2.0, 1.0),
+    Study.estimate("blank", grams(), F64.nan(), 1.0),
+  ]
+
+  analysis = pool(given, grams(), fixed)
+  expect analysis.pooled.estimate == 2.0
+  expect analysis.weighted.map(study => (study.position, study.name)) == [(1, "good")]
+  expect analysis.excluded == [
+    Excluded { position: 0, name: "ounces", reason: :incompatible_scale },
+    Excluded { position: 2, name: "blank", reason: :not_finite },
+  ]
+}
+
+test "with nothing to pool, the failure has the reasons" {
+  expect pool([], grams()) fails NothingToPool { excluded: [] }
+
+  _ = pool(in_grams([(1.0, 0.0)]), grams()) catch failure {
+    expect failure.excluded == [Excluded { position: 0, name: "0", reason: :error_not_positive }]
+    expect "{failure}"
+      == "every study was excluded, the first because its standard error is zero or negative"
+    return
+  }
+
+  panic("a study with no error was pooled")
+}

@@ -1,0 +1,51 @@
+// Inverse-variance weights, and the sums that every model is built from.
+import ./studies { Effect }
+
+// Effects that are ready to be weighted many times. Each value is kept as its distance from the
+// most precise one. Otherwise that study's huge weight could multiply a rounding error in the mean.
+pub type Centered { center: F64, points: List<Point> }
+
+type Point { offset: F64, variance: F64 }
+
+// What the weights give, for one value of the variance between studies.
+pub data Sums {
+  mean: F64,
+  weight: F64,
+  // The weighted sum of squared distances from the mean.
+  q: F64,
+}
+
+pub fn weight(effect: Effect, tau_squared: F64) -> F64 {
+  1.0 / (effect.standard_error * effect.standard_error + tau_squared)
+}
+
+pub fn Centered.new(effects: [Effect]) -> Centered {
+  require not effects.is_empty()
+
+  most_precise = effects.min_by(effect => effect.standard_error) else panic("there's an effect")
+  center = most_precise.value
+  points = effects.map(effect => Point {
+    offset: effect.value - center,
+    variance: effect.standard_error * effect.standard_error,
+  })
+
+  Centered { center, points }
+}
+
+pub fn Centered.sums(self, tau_squared: F64) -> Sums {
+  var total = 0.0, weighted_offsets = 0.0
+  for point in @points {
+    point_weight = 1.0 / (point.variance + tau_squared)
+    total += point_weight
+    weighted_offsets += point_weight * point.offset
+  }
+
+  mean_offset = weighted_offsets / total
+  var q = 0.0
+  for point in @points {
+    distance = point.offset - mean_offset
+    q += distance * distance / (point.variance + tau_squared)
+  }
+
+  Sums { mean: @center + mean_offset, weight: total, q }
+}
