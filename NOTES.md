@@ -12,3 +12,7 @@
 4. A study is called decisive exactly when leaving it out changes whether the interval includes no effect.
 5. The result without a study is the one that I'd get by running the analysis again without it.
 6. Bad numbers in one study never spoil the rest: the pooled effect is a finite number between the smallest and largest estimates, and the weights add up to 1.
+
+## Other rules
+- Names are only labels. Two studies with the same name are both weighted, and are told apart by position.
+- If the restricted likelihood has several peaks, the highest is used, so a program that climbs from a guess may report another.

@@ -1,11 +1,20 @@
 // Pools a set of effects that are already on one scale.
+import ./disagreement { Estimator, Heterogeneity }
 import ./numerics/distributions { Distribution }
 import ./studies { Effect }
 import ./weighting { Centered }
 
 pub type Confidence = F64 where 0.0 < it < 1.0
 
-pub data Options { confidence: Confidence = 0.95 }
+// Under `fixed`, every study measures the same true effect. Under `random`, each has its own, and
+// the pooled effect is their mean.
+pub type Model = fixed | random
+
+pub data Options {
+  model: Model = :random,
+  estimator: Estimator = :reml,
+  confidence: Confidence = 0.95,
+}
 
 pub data Interval { low: F64, high: F64 }
 
@@ -17,6 +26,9 @@ pub data Fit {
   interval: Interval,
   // The two-sided p-value against no effect.
   p_value: F64,
+  // This is measured under either model, and is none for a single study.
+  heterogeneity: Heterogeneity?,
+  options: Options,
 }
 
 // No effect is 0 on every scale, and an interval includes its ends.
@@ -25,7 +37,9 @@ pub fn Interval.includes_no_effect(self) -> Bool { @low <= 0.0 <= @high }
 pub fn fit(effects: [Effect], options: Options) -> Fit {
   require not effects.is_empty()
 
-  sums = Centered(effects).sums(0.0)
+  centered = Centered(effects)
+  heterogeneity = disagreement.measure(centered, options.estimator)
+  sums = centered.sums(modeled_variance(options.model, heterogeneity))
   standard_error = (1.0 / sums.weight).sqrt()
   Fit {
     study_count: effects.size,
@@ -33,16 +47,24 @@ pub fn fit(effects: [Effect], options: Options) -> Fit {
     standard_error,
     interval: interval_around(sums.mean, standard_error, :normal, options.confidence),
     p_value: Distribution.normal.two_sided_p(sums.mean / standard_error),
+    heterogeneity,
+    options,
   }
 }
 
-// Returns each effect's share of the total weight.
-pub fn shares(effects: [Effect]) -> List<F64> {
+// Returns the share of the total weight that each of this fit's effects has.
+pub fn shares(pooled: Fit, effects: [Effect]) -> List<F64> {
   claim result.size == effects.size
 
-  weights = effects.map(effect => weighting.weight(effect, 0.0))
+  tau_squared = modeled_variance(pooled.options.model, pooled.heterogeneity)
+  weights = effects.map(effect => weighting.weight(effect, tau_squared))
   total = weights.sum()
   weights.map(weight => weight / total)
+}
+
+// Returns the variance between studies that the weights allow for.
+fn modeled_variance(model: Model, heterogeneity: Heterogeneity?) -> F64 {
+  if model is :random and heterogeneity is some(measured) { measured.tau_squared } else { 0.0 }
 }
 
 fn interval_around(center: F64, error: F64, shape: Distribution, confidence: F64) -> Interval {

@@ -2,9 +2,13 @@
 
 pub module
 
+import ./disagreement
 import ./fits
 import ./scales
 import ./studies
+import ./numerics/distributions
+
+pub type Degrees = distributions.Degrees
 
 pub type Scale = scales.Scale
 
@@ -15,9 +19,14 @@ pub type Effect = studies.Effect
 pub type Exclusion = studies.Exclusion
 
 pub type Options = fits.Options
+pub type Model = fits.Model
+pub type Estimator = disagreement.Estimator
 pub type Confidence = fits.Confidence
+
 pub type Fit = fits.Fit
 pub type Interval = fits.Interval
+pub type Heterogeneity = disagreement.Heterogeneity
+pub type QTest = disagreement.QTest
 
 // Every number is on the analysis's scale. Both lists are in the order that the studies were given.
 pub data Analysis { scale: Scale, pooled: Fit, weighted: List<Weighted>, excluded: List<Excluded> }
@@ -55,7 +64,7 @@ pub fn pool(given: [Study], scale: Scale, options: Options = Options {}) -> Anal
 
   effects = accepted.map(study => study.effect)
   pooled = fits.fit(effects, options)
-  shares = fits.shares(effects)
+  shares = fits.shares(pooled, effects)
   weighted = List.filled_by(accepted.size, index => {
     position = accepted[index].position
     Weighted { position, name: given[position].name, effect: effects[index], weight: shares[index] }

@@ -3,9 +3,9 @@ import ./studies { Effect }
 
 // Effects that are ready to be weighted many times. Each value is kept as its distance from the
 // most precise one. Otherwise that study's huge weight could multiply a rounding error in the mean.
-pub type Centered { center: F64, points: List<Point> }
+pub type Centered { center: F64, pub readonly points: List<Point> }
 
-type Point { offset: F64, variance: F64 }
+pub data Point { offset: F64, variance: F64 }
 
 // What the weights give, for one value of the variance between studies.
 pub data Sums {
@@ -13,6 +13,10 @@ pub data Sums {
   weight: F64,
   // The weighted sum of squared distances from the mean.
   q: F64,
+  // How fast q falls as the variance between studies grows.
+  q_decline: F64,
+  // The total weight, less what's spent on estimating the mean: sum(w) - sum(w * w) / sum(w).
+  spare_weight: F64,
 }
 
 pub fn weight(effect: Effect, tau_squared: F64) -> F64 {
@@ -33,19 +37,25 @@ pub fn Centered.new(effects: [Effect]) -> Centered {
 }
 
 pub fn Centered.sums(self, tau_squared: F64) -> Sums {
-  var total = 0.0, weighted_offsets = 0.0
+  // The spare weight is added up over pairs of studies. Its usual formula subtracts, and loses
+  // every digit when one study has nearly all the weight.
+  var total = 0.0, weighted_offsets = 0.0, pairs = 0.0
   for point in @points {
     point_weight = 1.0 / (point.variance + tau_squared)
+    pairs += point_weight * total
     total += point_weight
     weighted_offsets += point_weight * point.offset
   }
 
   mean_offset = weighted_offsets / total
-  var q = 0.0
+  var q = 0.0, q_decline = 0.0
   for point in @points {
     distance = point.offset - mean_offset
-    q += distance * distance / (point.variance + tau_squared)
+    pull = distance / (point.variance + tau_squared)
+    q += pull * distance
+    q_decline += pull * pull
   }
 
-  Sums { mean: @center + mean_offset, weight: total, q }
+  spare_weight = 2.0 * pairs / total
+  Sums { mean: @center + mean_offset, weight: total, q, q_decline, spare_weight }
 }

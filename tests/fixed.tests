@@ -1,7 +1,7 @@
 import pooling { Excluded, Interval, NothingToPool, Options, Study, pool }
 import ./helpers { grams, in_grams, spans }
 
-const fixed = Options {}
+const fixed = Options { model: :fixed }
 
 test "studies are weighted by their precision" {
   analysis = pool(in_grams([(1.0, 1.0), (6.0, 0.5)]), grams(), fixed)

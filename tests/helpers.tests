@@ -1,4 +1,4 @@
-import pooling { Interval, Scale, Study }
+import pooling { Analysis, Heterogeneity, Interval, Scale, Study }
 
 pub fn grams() -> Scale { :mean_difference("g") }
 
@@ -9,4 +9,20 @@ pub fn in_grams(results: [(F64, F64)]) -> List<Study> {
 
 pub fn spans(interval: Interval, low: F64, high: F64) -> Bool {
   interval.low.is_near(low, 1e-8) and interval.high.is_near(high, 1e-8)
+}
+
+// The values that tests expect of these came from the textbook formulas, to 40 digits in mpmath.
+pub fn five_labs() -> List<Study> {
+  in_grams([(0.1, 0.2), (0.9, 0.3), (0.35, 0.1), (-0.4, 0.5), (1.2, 0.25)])
+}
+
+pub fn heterogeneity(analysis: Analysis) -> Heterogeneity {
+  analysis.pooled.heterogeneity else panic("there are several studies")
+}
+
+// A generated study of an everyday size.
+pub data Drawn { tenths: i8, error_step: u8 }
+
+pub fn from_drawn(drawn: [Drawn]) -> List<Study> {
+  in_grams(drawn.map(study => (F64(study.tenths) / 10.0, 0.05 * 1.03.powi(study.error_step))))
 }

@@ -1,0 +1,66 @@
+import pooling { Estimator, Model, Options, pool }
+import ./helpers { five_labs, grams, heterogeneity, in_grams }
+
+// These reach a little past what's accepted, at both ends.
+type Exponent = Int where -52 <= it <= 52
+data Wild { digits: i8, exponent: Exponent, error_exponent: Exponent }
+
+fn expect_sound_result(results: [(F64, F64)], options: Options) {
+  analysis = pool(in_grams(results), grams(), options) catch failure {
+    expect failure.excluded.size == results.size
+    return
+  }
+
+  pooled = analysis.pooled
+  expect analysis.weighted.size + analysis.excluded.size == results.size
+  expect analysis.weighted.any(study => study.effect.value <= pooled.estimate)
+  expect analysis.weighted.any(study => study.effect.value >= pooled.estimate)
+  expect analysis.weighted.all(study => 0.0 < study.weight <= 1.0)
+  expect analysis.weighted.sum(study => study.weight).is_near(1.0, 1e-12)
+  expect pooled.interval.low <= pooled.estimate <= pooled.interval.high
+  expect (pooled.interval.high - pooled.interval.low).is_finite()
+  expect pooled.standard_error > 0.0 and 0.0 <= pooled.p_value <= 1.0
+  if pooled.heterogeneity is some(measured) {
+    expect measured.tau_squared.is_finite() and measured.tau_squared >= 0.0
+    expect 0.0 <= measured.i_squared <= 1.0 and 0.0 <= measured.q_test.p_value <= 1.0
+  }
+}
+
+test "any floats give a sound result" (results: List<(F64, F64)>, options: Options) {
+  expect_sound_result(results, options)
+}
+
+test "any mix of magnitudes gives a sound result" (drawn: List<Wild>, options: Options) {
+  results = drawn.map(study => {
+    (F64(study.digits) * 10.0.powi(study.exponent), 10.0.powi(study.error_exponent))
+  })
+
+  expect_sound_result(results, options)
+}
+
+test "the corners of the accepted range give a sound result" {
+  options = Options { model: each(Model.all), estimator: each(Estimator.all) }
+  results = [(1e50, each(1e-50, 1e50)), (each(-1e50, 1e50), each(1e-50, 1e50)), (0.0, 1e-50)]
+  expect pool(in_grams(results), grams(), options).excluded.is_empty()
+  expect_sound_result(results, options)
+}
+
+test "a study with nearly all the weight doesn't turn rounding into disagreement" {
+  options = Options { estimator: each(Estimator.all) }
+  analysis = pool(in_grams([(5.1, 1.0), (0.1, 3e-20)]), grams(), options)
+  expect heterogeneity(analysis).q_test.q.is_near(25.0, 1e-12)
+  expect heterogeneity(analysis).tau_squared.is_near(12.0, 1e-12)
+}
+
+test "the unit of measurement doesn't change the answer" {
+  options = Options { estimator: each(Estimator.all) }
+  factor = each(1e-40, -1.0, 1e40)
+  plain = pool(five_labs(), grams(), options)
+  results = plain.weighted.map(study => {
+    (study.effect.value * factor, study.effect.standard_error * factor.abs())
+  })
+
+  scaled = pool(in_grams(results), grams(), options).pooled
+  expect (scaled.estimate / factor).is_near(plain.pooled.estimate, 1e-12)
+  expect scaled.p_value.is_near(plain.pooled.p_value, 1e-12)
+}

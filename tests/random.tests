@@ -1,0 +1,81 @@
+import pooling { Estimator, Options, pool }
+import ./helpers { Drawn, five_labs, from_drawn, grams, heterogeneity, in_grams, spans }
+
+fn tau_squared(results: [(F64, F64)], estimator: Estimator) -> F64 {
+  heterogeneity(pool(in_grams(results), grams(), Options { estimator })).tau_squared
+}
+
+test "disagreement is measured under either model" {
+  measured = heterogeneity(pool(five_labs(), grams(), Options { model: each(:fixed, :random) }))
+  expect measured.q_test.q.is_near(18.032604982, 1e-8)
+  expect measured.q_test.degrees_of_freedom == 4
+  expect measured.q_test.p_value.is_near(0.0012161216292, 1e-12)
+  expect measured.i_squared.is_near(0.7781795806, 1e-9)
+  expect measured.tau_squared.is_near(0.24006912683, 1e-10)
+}
+
+test "a fixed effect leaves the disagreement out of the weights" {
+  pooled = pool(five_labs(), grams(), Options { model: :fixed }).pooled
+  expect pooled.estimate.is_near(0.41701067616, 1e-10)
+}
+
+test "the default is random effects by restricted maximum likelihood" {
+  analysis = pool(five_labs(), grams())
+  expect analysis.pooled.estimate.is_near(0.47873017361, 1e-10)
+  expect spans(analysis.pooled.interval, -0.012110281189, 0.9695706284)
+
+  weights = [0.22393360943, 0.19001138053, 0.2507982143, 0.12797559982, 0.20728119593]
+  for i, study in analysis.weighted { expect study.weight.is_near(weights[i], 1e-10) }
+}
+
+test "DerSimonian and Laird's estimator" {
+  analysis = pool(five_labs(), grams(), Options { estimator: :der_simonian_laird })
+  expect heterogeneity(analysis).tau_squared.is_near(0.16409056861, 1e-10)
+  expect spans(analysis.pooled.interval, 0.060909959733, 0.90812380709)
+}
+
+test "Paule and Mandel's estimator" {
+  analysis = pool(five_labs(), grams(), Options { estimator: :paule_mandel })
+  expect heterogeneity(analysis).tau_squared.is_near(0.27614661919, 1e-10)
+  expect spans(analysis.pooled.interval, -0.043250122686, 0.99543793234)
+}
+
+test "studies that agree have no variance between them" {
+  estimator = each(Estimator.all)
+  expect tau_squared([(1.0, 1.0), (1.1, 2.0), (0.9, 1.0)], estimator) == 0.0
+  expect tau_squared([(3.0, 1.0), (3.0, 2.0)], estimator) == 0.0
+}
+
+test "a single study has no disagreement to measure" {
+  pooled = pool(in_grams([(2.0, 0.5)]), grams()).pooled
+  expect pooled.heterogeneity is none
+  expect pooled.estimate == 2.0 and pooled.standard_error == 0.5
+}
+
+test "for two studies, every estimator has the same closed form" {
+  expect tau_squared([(0.0, 1.0), (5.0, 2.0)], each(Estimator.all)).is_near(10.0, 1e-12)
+}
+
+test "of two peaks in the likelihood, the higher one is chosen" {
+  // The peaks are at 0 and 3.0095, and then at 0 and 7.3029.
+  expect tau_squared([(0.0, 0.01), (0.0, 0.01), (3.5, 1.0)], :reml) == 0.0
+  expect tau_squared([(0.0, 0.01), (0.0, 0.01), (5.0, 1.0)], :reml).is_near(7.3029105676, 1e-9)
+}
+
+// The restricted log likelihood, as a textbook writes it.
+fn likelihood(effects: [pooling.Effect], between: F64) -> F64 {
+  weights = effects.map(effect => 1.0 / (effect.standard_error.powi(2) + between))
+  mean = List.filled_by(effects.size, i => weights[i] * effects[i].value).sum() / weights.sum()
+  squares = List.filled_by(effects.size, i => weights[i] * (effects[i].value - mean).powi(2))
+  (weights.sum(weight => weight.ln()) - weights.sum().ln() - squares.sum()) / 2.0
+}
+
+test "no other variance is more likely than the one that's found" (drawn: List<Drawn>) {
+  if drawn.size < 2 { return }
+  analysis = pool(from_drawn(drawn), grams())
+  effects = analysis.weighted.map(study => study.effect)
+  best = likelihood(effects, heterogeneity(analysis).tau_squared)
+  for step in 0..200 {
+    expect likelihood(effects, 1e-4 * (1.1.powi(step) - 1.0)) <= best + 1e-9
+  }
+}
