@@ -16,3 +16,4 @@
 ## Other rules
 - Names are only labels. Two studies with the same name are both weighted, and are told apart by position.
 - If the restricted likelihood has several peaks, the highest is used, so a program that climbs from a guess may report another.
+- Hartung and Knapp's interval needs two studies. For one, whether alone, left over or in a subgroup, the interval is that study's own.

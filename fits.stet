@@ -1,14 +1,15 @@
 // Pools a set of effects that are already on one scale.
 import ./disagreement { Estimator, Heterogeneity }
-import ./numerics/distributions { Distribution }
+import ./numerics/distributions { Degrees, Distribution }
 import ./studies { Effect }
-import ./weighting { Centered }
+import ./weighting { Centered, Sums }
 
 pub type Confidence = F64 where 0.0 < it < 1.0
 
 // Under `fixed`, every study measures the same true effect. Under `random`, each has its own, and
-// the pooled effect is their mean.
-pub type Model = fixed | random
+// the pooled effect is their mean. `random_hartung_knapp` has the same weights as `random`, and
+// widens the interval because the variance between studies is itself only an estimate.
+pub type Model = fixed | random | random_hartung_knapp
 
 pub data Options {
   model: Model = :random,
@@ -40,13 +41,13 @@ pub fn fit(effects: [Effect], options: Options) -> Fit {
   centered = Centered(effects)
   heterogeneity = disagreement.measure(centered, options.estimator)
   sums = centered.sums(modeled_variance(options.model, heterogeneity))
-  standard_error = (1.0 / sums.weight).sqrt()
+  (standard_error, shape) = uncertainty(sums, effects.size, options.model)
   Fit {
     study_count: effects.size,
     estimate: sums.mean,
     standard_error,
-    interval: interval_around(sums.mean, standard_error, :normal, options.confidence),
-    p_value: Distribution.normal.two_sided_p(sums.mean / standard_error),
+    interval: interval_around(sums.mean, standard_error, shape, options.confidence),
+    p_value: shape.two_sided_p(sums.mean / standard_error),
     heterogeneity,
     options,
   }
@@ -64,7 +65,23 @@ pub fn shares(pooled: Fit, effects: [Effect]) -> List<F64> {
 
 // Returns the variance between studies that the weights allow for.
 fn modeled_variance(model: Model, heterogeneity: Heterogeneity?) -> F64 {
-  if model is :random and heterogeneity is some(measured) { measured.tau_squared } else { 0.0 }
+  measured = heterogeneity else return 0.0
+  match model {
+    :fixed => 0.0
+    :random | :random_hartung_knapp => measured.tau_squared
+  }
+}
+
+// Returns the pooled effect's standard error, and the distribution of its error.
+fn uncertainty(sums: Sums, study_count: Size, model: Model) -> (F64, Distribution) {
+  variance = 1.0 / sums.weight
+  if model is :random_hartung_knapp and Degrees.of(study_count - 1) is some(degrees) {
+    // Without the floor of 1, studies that happened to agree would give an interval of no width.
+    inflation = max(sums.q / F64(degrees), 1.0)
+    return ((variance * inflation).sqrt(), :student(degrees))
+  }
+
+  (variance.sqrt(), :normal)
 }
 
 fn interval_around(center: F64, error: F64, shape: Distribution, confidence: F64) -> Interval {

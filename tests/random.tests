@@ -79,3 +79,18 @@ test "no other variance is more likely than the one that's found" (drawn: List<D
     expect likelihood(effects, 1e-4 * (1.1.powi(step) - 1.0)) <= best + 1e-9
   }
 }
+
+test "Hartung and Knapp's interval" {
+  pooled = pool(five_labs(), grams(), Options { model: :random_hartung_knapp }).pooled
+  expect pooled.estimate.is_near(0.47873017361, 1e-10)
+  expect pooled.standard_error.is_near(0.26298753514, 1e-10)
+  expect spans(pooled.interval, -0.25144028106, 1.2089006283)
+  expect pooled.p_value.is_near(0.1428185019, 1e-9)
+}
+
+test "Hartung and Knapp's interval is never narrower than the plain one" (drawn: List<Drawn>) {
+  if drawn.is_empty() { return }
+  plain = pool(from_drawn(drawn), grams()).pooled.interval
+  wide = pool(from_drawn(drawn), grams(), Options { model: :random_hartung_knapp }).pooled.interval
+  expect wide.low <= plain.low and plain.high <= wide.high
+}
