@@ -5,6 +5,7 @@ import ./studies { Effect }
 import ./weighting { Centered, Sums }
 
 pub type Confidence = F64 where 0.0 < it < 1.0
+pub type PlannedError = F64 where it >= 0.0
 
 // Under `fixed`, every study measures the same true effect. Under `random`, each has its own, and
 // the pooled effect is their mean. `random_hartung_knapp` has the same weights as `random`, and
@@ -51,6 +52,22 @@ pub fn fit(effects: [Effect], options: Options) -> Fit {
     heterogeneity,
     options,
   }
+}
+
+// Returns the range for the next study's true effect. Pass the standard error that the study will
+// have to get the range for its estimate instead.
+//
+// Under random effects this is Higgins, Thompson and Spiegelhalter's interval, which is none for
+// fewer than three studies. A fixed effect assumes that the true effect doesn't vary at all.
+pub fn Fit.next_study(self, standard_error: PlannedError = 0.0) -> Interval? {
+  shape: Distribution = match @options.model {
+    :fixed => :normal
+    :random | :random_hartung_knapp => :student(try Degrees.of(@study_count - 2))
+  }
+
+  between = modeled_variance(@options.model, @heterogeneity).sqrt()
+  spread = @standard_error.hypot(between).hypot(standard_error)
+  interval_around(@estimate, spread, shape, @options.confidence)
 }
 
 // Returns the share of the total weight that each of this fit's effects has.

@@ -24,6 +24,7 @@ pub type Estimator = disagreement.Estimator
 pub type Confidence = fits.Confidence
 
 pub type Fit = fits.Fit
+pub type PlannedError = fits.PlannedError
 pub type Interval = fits.Interval
 pub type Heterogeneity = disagreement.Heterogeneity
 pub type QTest = disagreement.QTest
