@@ -17,3 +17,5 @@
 - Names are only labels. Two studies with the same name are both weighted, and are told apart by position.
 - If the restricted likelihood has several peaks, the highest is used, so a program that climbs from a guess may report another.
 - Hartung and Knapp's interval needs two studies. For one, whether alone, left over or in a subgroup, the interval is that study's own.
+- Hedges' g uses the factor 1 - 3 / (4 df - 1), and the variance 1/n1 + 1/n2 + g² / (2 (n1 + n2)).
+- A study needs at least two subjects in each group for means, and four pairs for a correlation. A correlation of exactly 1 or -1 is excluded.

@@ -15,6 +15,9 @@ pub type Scale = scales.Scale
 pub type Study = studies.Study
 pub type Evidence = studies.Evidence
 pub type Estimate = studies.Estimate
+pub type Means = studies.Means
+pub type Sample = studies.Sample
+pub type Correlation = studies.Correlation
 pub type Effect = studies.Effect
 pub type Exclusion = studies.Exclusion
 

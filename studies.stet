@@ -1,6 +1,8 @@
 // What a study reports, and how that becomes an effect on a common scale or a reason to exclude it.
 import ./scales { Scale }
 
+part measurements
+
 // Within these, the square of a weight times the square of a distance still fits in a float.
 const largest_magnitude = 1e50
 const smallest_error = 1e-50
@@ -8,7 +10,7 @@ const smallest_error = 1e-50
 // The name is only a label, and needn't be unique.
 pub data Study { name: Text, evidence: Evidence }
 
-pub type Evidence = estimate(Estimate)
+pub type Evidence = estimate(Estimate) | means(Means) | correlation(Correlation)
 
 // A ratio has to be given as its logarithm, with the standard error of that logarithm.
 pub data Estimate { scale: Scale, value: F64, standard_error: F64 }
@@ -22,6 +24,9 @@ pub type Exclusion =
   | not_finite
   | error_not_positive
   | impossible_value
+  | too_few_subjects
+  | no_variation
+  | perfect_correlation
   | out_of_range
 
 pub Exclusion is Shown {
@@ -30,7 +35,10 @@ pub Exclusion is Shown {
       :incompatible_scale => "it can't be put on the scale of the analysis"
       :not_finite => "one of its numbers is infinite or isn't a number"
       :error_not_positive => "its standard error is zero or negative"
-      :impossible_value => "its estimate is outside what the scale allows"
+      :impossible_value => "one of its numbers is impossible for what it measures"
+      :too_few_subjects => "it has too few subjects to give a standard error"
+      :no_variation => "both of its standard deviations are zero"
+      :perfect_correlation => "a perfect correlation is infinite as Fisher's z"
       :out_of_range => "its numbers are over 1e50, or its standard error is under 1e-50"
     }
   }
@@ -45,6 +53,8 @@ pub fn Study.estimate(name: Str, take scale: Scale, value: F64, standard_error: 
 pub fn Evidence.effect_on(self, scale: Scale) -> Effect fails Exclusion {
   effect = match self {
     :estimate(estimate) => estimate.effect_on(scale)
+    :means(means) => means.effect_on(scale)
+    :correlation(correlation) => correlation.effect_on(scale)
   }
 
   if effect.standard_error <= 0.0 { fail :error_not_positive }

@@ -22,3 +22,58 @@ test "an estimate that can't be weighted says why" {
   expect estimate_on(:fisher_z, 1.0, 1e-51) fails :out_of_range
   expect estimate_on(:fisher_z, 1.0, 1e51) fails :out_of_range
 }
+
+// This is the worked example in chapter 4 of Borenstein et al., Introduction to Meta-Analysis.
+const tutored = Sample { mean: 103.0, standard_deviation: 5.5, size: 50 }
+const untutored = Sample { mean: 100.0, standard_deviation: 4.5, size: 50 }
+
+fn means_on(scale: Scale, treated: Sample, control: Sample) -> Effect {
+  Study.means("a", "points", treated, control).evidence.effect_on(scale)
+}
+
+fn Effect.is_about(self, value: F64, variance: F64) -> Bool {
+  @value.is_near(value, 1e-6) and @standard_error.powi(2).is_near(variance, 1e-6)
+}
+
+test "two means become a difference, or a standardized one" {
+  expect means_on(:mean_difference("points"), tutored, untutored).is_about(3.0, 1.01)
+  expect means_on(:standardized_mean_difference, tutored, untutored).is_about(0.592442, 0.041755)
+}
+
+test "groups of different sizes each count by their own size" {
+  small = Sample { mean: 1.0, standard_deviation: 4.0, size: 2 }
+  large = Sample { mean: 5.0, standard_deviation: 0.0, size: 4 }
+  expect means_on(:mean_difference("points"), small, large).is_about(-4.0, 8.0)
+  expect means_on(:standardized_mean_difference, small, large).is_about(-1.6, 0.963333)
+}
+
+test "means that can't be weighted say why" {
+  expect means_on(:mean_difference("%"), tutored, untutored) fails :incompatible_scale
+  expect means_on(:log_odds_ratio, tutored, untutored) fails :incompatible_scale
+
+  scale: Scale = each(:mean_difference("points"), :standardized_mean_difference)
+  flat = Sample { ..tutored, standard_deviation: 0.0 }
+  negative = Sample { ..tutored, standard_deviation: -1.0 }
+  expect means_on(scale, Sample { ..tutored, mean: F64.nan() }, untutored) fails :not_finite
+  expect means_on(scale, tutored, Sample { ..untutored, size: 1 }) fails :too_few_subjects
+  expect means_on(scale, negative, untutored) fails :impossible_value
+  expect means_on(scale, flat, flat) fails :no_variation
+  expect means_on(scale, Sample { ..tutored, mean: 1e308 }, untutored) fails :out_of_range
+}
+
+fn correlation_on(scale: Scale, coefficient: F64, pairs: Int) -> Effect {
+  Study.correlation("a", coefficient, pairs).evidence.effect_on(scale)
+}
+
+test "a correlation becomes Fisher's z" {
+  expect correlation_on(:fisher_z, 0.5, 100).is_about(0.549306, 0.010309)
+  expect correlation_on(:fisher_z, -0.5, 4).is_about(-0.549306, 1.0)
+}
+
+test "a correlation that can't be weighted says why" {
+  expect correlation_on(:standardized_mean_difference, 0.5, 100) fails :incompatible_scale
+  expect correlation_on(:fisher_z, F64.nan(), 100) fails :not_finite
+  expect correlation_on(:fisher_z, 1.01, 100) fails :impossible_value
+  expect correlation_on(:fisher_z, -1.0, 100) fails :perfect_correlation
+  expect correlation_on(:fisher_z, 0.5, 3) fails :too_few_subjects
+}
