@@ -4,6 +4,7 @@
 - **Is a lone study decisive?** Leaving it out leaves no interval at all. No evidence can't rule out "no effect", so a lone study is called decisive exactly when its own interval excludes no effect.
 - **Does a study on another scale stop the analysis?** It doesn't. The caller names the scale, and a study that can't be put on it is excluded with that reason.
 - **Is the range for the next study about its true effect, or about what it will measure?** Both are given. The second needs the standard error that the next study will have.
+- **Which correction for zero counts?** The spec names none. Adding 0.5, as most programs do, can turn an effect around when the groups differ in size, so the default adds each group's share of the subjects. The two agree for equal groups, and `:half` is an option.
 
 ## Rules that must always hold
 1. Every study that I pass is either weighted or excluded with a reason. None is lost, and none is counted twice.
@@ -19,3 +20,5 @@
 - Hartung and Knapp's interval needs two studies. For one, whether alone, left over or in a subgroup, the interval is that study's own.
 - Hedges' g uses the factor 1 - 3 / (4 df - 1), and the variance 1/n1 + 1/n2 + g² / (2 (n1 + n2)).
 - A study needs at least two subjects in each group for means, and four pairs for a correlation. A correlation of exactly 1 or -1 is excluded.
+- A study in which nobody had the event, or everybody did, is excluded from a ratio, but counts toward a risk difference.
+- A risk difference is never corrected itself. With a zero count, only its standard error is, by adding 0.5.

@@ -1,7 +1,7 @@
 // Pools a set of effects that are already on one scale.
 import ./disagreement { Estimator, Heterogeneity }
 import ./numerics/distributions { Degrees, Distribution }
-import ./studies { Effect }
+import ./studies { Effect, ZeroCounts }
 import ./weighting { Centered, Sums }
 
 pub type Confidence = F64 where 0.0 < it < 1.0
@@ -16,6 +16,7 @@ pub data Options {
   model: Model = :random,
   estimator: Estimator = :reml,
   confidence: Confidence = 0.95,
+  zero_counts: ZeroCounts = :proportional,
 }
 
 pub data Interval { low: F64, high: F64 }

@@ -15,15 +15,20 @@ pub type Scale = scales.Scale
 pub type Study = studies.Study
 pub type Evidence = studies.Evidence
 pub type Estimate = studies.Estimate
+pub type Counts = studies.Counts
+pub type Arm = studies.Arm
 pub type Means = studies.Means
 pub type Sample = studies.Sample
 pub type Correlation = studies.Correlation
 pub type Effect = studies.Effect
+pub type Correction = studies.Correction
+pub type Added = studies.Added
 pub type Exclusion = studies.Exclusion
 
 pub type Options = fits.Options
 pub type Model = fits.Model
 pub type Estimator = disagreement.Estimator
+pub type ZeroCounts = studies.ZeroCounts
 pub type Confidence = fits.Confidence
 
 pub type Fit = fits.Fit
@@ -63,7 +68,7 @@ type Accepted { position: Size, effect: Effect }
 // Puts each study on `scale`, and pools those that can be. It fails only if none can.
 pub fn pool(given: [Study], scale: Scale, options: Options = Options {}) -> Analysis
     fails NothingToPool {
-  (accepted, excluded) = screen(given, scale)
+  (accepted, excluded) = screen(given, scale, options.zero_counts)
   if accepted.is_empty() { fail NothingToPool { excluded } }
 
   effects = accepted.map(study => study.effect)
@@ -77,10 +82,14 @@ pub fn pool(given: [Study], scale: Scale, options: Options = Options {}) -> Anal
   Analysis { scale, pooled, weighted, excluded }
 }
 
-fn screen(given: [Study], scale: Scale) -> (List<Accepted>, List<Excluded>) {
+fn screen(
+  given: [Study],
+  scale: Scale,
+  zero_counts: ZeroCounts,
+) -> (List<Accepted>, List<Excluded>) {
   var accepted = List<Accepted>(), excluded = List<Excluded>()
   for position, study in given {
-    effect = study.evidence.effect_on(scale) catch reason {
+    effect = study.evidence.effect_on(scale, zero_counts) catch reason {
       excluded.push(Excluded { position, name: study.name, reason })
       continue
     }

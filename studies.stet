@@ -1,7 +1,7 @@
 // What a study reports, and how that becomes an effect on a common scale or a reason to exclude it.
 import ./scales { Scale }
 
-part measurements
+part counts, measurements
 
 // Within these, the square of a weight times the square of a distance still fits in a float.
 const largest_magnitude = 1e50
@@ -10,13 +10,18 @@ const smallest_error = 1e-50
 // The name is only a label, and needn't be unique.
 pub data Study { name: Text, evidence: Evidence }
 
-pub type Evidence = estimate(Estimate) | means(Means) | correlation(Correlation)
+pub type Evidence = estimate(Estimate) | counts(Counts) | means(Means) | correlation(Correlation)
 
 // A ratio has to be given as its logarithm, with the standard error of that logarithm.
 pub data Estimate { scale: Scale, value: F64, standard_error: F64 }
 
 // A study's evidence, on the scale of the analysis.
-pub data Effect { value: F64, standard_error: F64 }
+pub data Effect {
+  value: F64,
+  standard_error: F64,
+  // This is none unless the study had a count of zero.
+  correction: Correction? = none,
+}
 
 // Why a study gets no weight.
 pub type Exclusion =
@@ -27,6 +32,9 @@ pub type Exclusion =
   | too_few_subjects
   | no_variation
   | perfect_correlation
+  | no_events
+  | only_events
+  | zero_count
   | out_of_range
 
 pub Exclusion is Shown {
@@ -39,6 +47,9 @@ pub Exclusion is Shown {
       :too_few_subjects => "it has too few subjects to give a standard error"
       :no_variation => "both of its standard deviations are zero"
       :perfect_correlation => "a perfect correlation is infinite as Fisher's z"
+      :no_events => "neither group had an event, so there's no ratio"
+      :only_events => "every subject had the event, so there's no ratio"
+      :zero_count => "it has a count of zero, and corrections are turned off"
       :out_of_range => "its numbers are over 1e50, or its standard error is under 1e-50"
     }
   }
@@ -50,9 +61,11 @@ pub fn Study.estimate(name: Str, take scale: Scale, value: F64, standard_error: 
 }
 
 // Puts the evidence on this scale, or fails with the reason that it can't be weighted there.
-pub fn Evidence.effect_on(self, scale: Scale) -> Effect fails Exclusion {
+pub fn Evidence.effect_on(self, scale: Scale, zero_counts: ZeroCounts = :proportional) -> Effect
+    fails Exclusion {
   effect = match self {
     :estimate(estimate) => estimate.effect_on(scale)
+    :counts(counts) => counts.effect_on(scale, zero_counts)
     :means(means) => means.effect_on(scale)
     :correlation(correlation) => correlation.effect_on(scale)
   }

@@ -1,0 +1,121 @@
+import pooling { Added, Arm, Correction, Effect, Options, Scale, Study, ZeroCounts, pool }
+import ./helpers { heterogeneity }
+
+const halves = Added { treated: 0.5, control: 0.5 }
+
+fn trial(treated: (Int, Int), control: (Int, Int)) -> Study {
+  Study.counts(
+    "trial",
+    Arm { events: treated.0, total: treated.1 },
+    Arm { events: control.0, total: control.1 },
+  )
+}
+
+// Fails with the reason if the study is excluded.
+fn effect(study: Study, scale: Scale, zero_counts: ZeroCounts = :proportional) -> Effect {
+  analysis = pool([study], scale, Options { zero_counts }) catch e { fail e.excluded[0].reason }
+  analysis.weighted[0].effect
+}
+
+fn is_about(got: Effect, value: F64, variance: F64) -> Bool {
+  got.value.is_near(value, 1e-6) and got.standard_error.powi(2).is_near(variance, 1e-6)
+}
+
+test "counts without a zero go on each of their scales unchanged" {
+  study = trial((5, 100), (10, 100))
+  policy = each(ZeroCounts.all)
+  expect is_about(effect(study, :log_odds_ratio, policy), -0.747214, 0.321637)
+  expect is_about(effect(study, :log_risk_ratio, policy), -0.693147, 0.28)
+  expect is_about(effect(study, :risk_difference, policy), -0.05, 0.001375)
+  expect effect(study, :log_odds_ratio, policy).correction is none
+}
+
+test "equal groups with a zero get a half added to each count, and that's recorded" {
+  got = effect(trial((0, 10), (4, 10)), :log_odds_ratio, each(:half, :proportional))
+  expect is_about(got, (0.5 * 6.5 / (10.5 * 4.5)).ln(), 2.471306)
+  expect got.correction == Correction { for_estimate: halves, for_standard_error: halves }
+}
+
+test "unequal groups get their shares of the subjects added" {
+  shares = Added { treated: 0.25, control: 0.75 }
+  got = effect(trial((0, 10), (4, 30)), :log_odds_ratio)
+  expect is_about(got, (0.25 * 26.75 / (10.25 * 4.75)).ln(), 4.345470)
+  expect got.correction == Correction { for_estimate: shares, for_standard_error: shares }
+}
+
+test "a small group with no events isn't made to look harmed, unless halves are asked for" {
+  study = trial((0, 10), (1, 1000))
+  expect effect(study, :log_odds_ratio).value < 0.0
+  expect effect(study, :log_odds_ratio, :half).value.exp().is_near(31.73, 0.01)
+}
+
+test "a small group with nothing but events doesn't pass for a precise one" {
+  study = trial((3, 3), (500, 1000))
+  got = effect(study, :log_risk_ratio)
+  expect got.standard_error == effect(study, :log_risk_ratio, :half).standard_error
+  expect got.correction?.for_standard_error == halves
+}
+
+test "a zero changes only the standard error of a risk difference" {
+  got = effect(trial((0, 9), (0, 19)), :risk_difference, each(:half, :proportional))
+  nothing = Added { treated: 0.0, control: 0.0 }
+  expect is_about(got, 0.0, 0.05 * 0.95 / 10.0 + 0.025 * 0.975 / 20.0)
+  expect got.correction == Correction { for_estimate: nothing, for_standard_error: halves }
+}
+
+test "counts that can't be weighted say why" {
+  ratio: Scale = each(:log_odds_ratio, :log_risk_ratio)
+  expect effect(trial((1, 9), (2, 9)), :fisher_z) fails :incompatible_scale
+  expect effect(trial((0, 9), (0, 5)), ratio) fails :no_events
+  expect effect(trial((9, 9), (5, 5)), ratio) fails :only_events
+  expect effect(trial((0, 9), (2, 9)), ratio, :exclude) fails :zero_count
+  expect effect(trial((10, 9), (2, 9)), ratio) fails :impossible_value
+  expect effect(trial((1, 9), (Int.min_value(), 9)), ratio) fails :impossible_value
+  expect effect(trial((1, 9), (0, 0)), ratio) fails :too_few_subjects
+}
+
+test "the largest counts still give an effect" {
+  most = Int.max_value()
+  scale: Scale = each(:log_odds_ratio, :log_risk_ratio, :risk_difference)
+  expect effect(trial((most, most), (each(0, 1), each(2, most))), scale).value > 0.0
+}
+
+test "the default correction never turns an effect around" (a: u8, b: u8, c: u16, d: u16) {
+  ahead = Int(a) * Int(d) - Int(b) * Int(c)
+  if ahead == 0 { return }
+  study = trial((a, Int(a) + b), (c, Int(c) + d))
+  scale: Scale = each(:log_odds_ratio, :log_risk_ratio, :risk_difference)
+  expect (effect(study, scale).value > 0.0) == (ahead > 0)
+}
+
+// These are the trials of Colditz et al. (1994), and the results that R's metafor is known for.
+test "the trials of the BCG vaccine give the published results" {
+  trials = [
+    trial((4, 123), (11, 139)),
+    trial((6, 306), (29, 303)),
+    trial((3, 231), (11, 220)),
+    trial((62, 13598), (248, 12867)),
+    trial((33, 5069), (47, 5808)),
+    trial((180, 1541), (372, 1451)),
+    trial((8, 2545), (10, 629)),
+    trial((505, 88391), (499, 88391)),
+    trial((29, 7499), (45, 7277)),
+    trial((17, 1716), (65, 1665)),
+    trial((186, 50634), (141, 27338)),
+    trial((5, 2498), (3, 2341)),
+    trial((27, 16913), (29, 17854)),
+  ]
+
+  (options, estimate, low, high) = each(
+    (Options { model: :fixed }, -0.4303, -0.5097, -0.3509),
+    (Options {}, -0.7145, -1.0669, -0.3622),
+    (Options { estimator: :der_simonian_laird }, -0.7141, -1.0644, -0.3638),
+    (Options { model: :random_hartung_knapp }, -0.7145, -1.1084, -0.3206),
+  )
+
+  analysis = pool(trials, :log_risk_ratio, options)
+  expect analysis.pooled.estimate.round_to(4) == estimate
+  expect analysis.pooled.interval.low.round_to(4) == low
+  expect analysis.pooled.interval.high.round_to(4) == high
+  expect heterogeneity(analysis).q_test.q.round_to(4) == 152.233
+}
