@@ -4,6 +4,7 @@ pub module
 
 import ./disagreement
 import ./fits
+import ./influence
 import ./scales
 import ./studies
 import ./numerics/distributions
@@ -48,6 +49,10 @@ pub data Weighted {
   effect: Effect,
   // Its share of the total weight, from 0 to 1.
   weight: F64,
+  // The analysis repeated without this study, or none if it's the only one.
+  without: Fit?,
+  // Whether leaving it out changes whether the interval includes no effect.
+  is_decisive: Bool,
 }
 
 pub data Excluded { position: Size, name: Text, reason: Exclusion }
@@ -66,6 +71,7 @@ pub NothingToPool is Shown {
 type Accepted { position: Size, effect: Effect }
 
 // Puts each study on `scale`, and pools those that can be. It fails only if none can.
+// The model is fitted again without each study, so the time grows with the square of their count.
 pub fn pool(given: [Study], scale: Scale, options: Options = Options {}) -> Analysis
     fails NothingToPool {
   (accepted, excluded) = screen(given, scale, options.zero_counts)
@@ -76,11 +82,22 @@ pub fn pool(given: [Study], scale: Scale, options: Options = Options {}) -> Anal
   shares = fits.shares(pooled, effects)
   weighted = List.filled_by(accepted.size, index => {
     position = accepted[index].position
-    Weighted { position, name: given[position].name, effect: effects[index], weight: shares[index] }
+    without = influence.fit_without(effects, index, options)
+    Weighted {
+      position,
+      name: given[position].name,
+      effect: effects[index],
+      weight: shares[index],
+      without,
+      is_decisive: influence.is_decisive(pooled, without),
+    }
   })
 
   Analysis { scale, pooled, weighted, excluded }
 }
+
+// Returns the studies that each decide the conclusion.
+pub fn Analysis.decisive(self) -> List<Weighted> { @weighted.filter(study => study.is_decisive) }
 
 fn screen(
   given: [Study],

@@ -1,0 +1,59 @@
+import pooling { Fit, Options, Study, pool }
+import ./helpers { Drawn, five_labs, from_drawn, grams, in_grams, spans }
+
+const fixed = Options { model: :fixed }
+
+fn decisive_names(given: [Study], options: Options) -> List<Text> {
+  pool(given, grams(), options).decisive().map(study => study.name)
+}
+
+test "a study that the effect rests on is decisive" {
+  expect decisive_names(in_grams([(0.5, 1.0), (3.0, 0.5), (0.2, 1.0)]), fixed) == ["1"]
+}
+
+test "a study that hides an effect is decisive" {
+  analysis = pool(five_labs(), grams())
+  expect analysis.pooled.interval.includes_no_effect()
+  expect analysis.decisive().map(study => study.name) == ["3"]
+  expect analysis.weighted[3].without is some(rest)
+    and spans(rest.interval, 0.116013743, 1.089616954)
+}
+
+test "no study is decisive when the rest say the same" {
+  expect decisive_names(in_grams([(3.0, 1.0), (3.1, 1.0), (2.9, 1.0)]), Options {}).is_empty()
+  expect decisive_names(in_grams([(0.1, 1.0), (-0.1, 1.0)]), Options {}).is_empty()
+}
+
+test "turning an effect into its opposite isn't decisive, since both exclude no effect" {
+  expect decisive_names(in_grams([(9.0, 0.1), (-9.0, 1.0)]), fixed).is_empty()
+}
+
+test "a lone study is decisive exactly when it shows an effect" {
+  expect pool(in_grams([(3.0, 1.0)]), grams()).weighted[0].without is none
+  expect decisive_names(in_grams([(3.0, 1.0)]), Options {}) == ["0"]
+  expect decisive_names(in_grams([(1.0, 1.0)]), Options {}).is_empty()
+}
+
+fn rerun_without(given: [Study], position: Int, options: Options) -> Fit? {
+  rest = given[..position] + given[position + 1..]
+  analysis = pool(rest, grams(), options) catch _ { return none }
+  analysis.pooled
+}
+
+fn shows_effect(pooled: Fit?) -> Bool {
+  pooled is some(fit) and (fit.interval.low > 0.0 or fit.interval.high < 0.0)
+}
+
+test "leaving a study out is the same as never passing it" (drawn: List<Drawn>, options: Options) {
+  if drawn.is_empty() { return }
+
+  // The stray study puts the positions out of step with the indexes of the weighted studies.
+  var given = from_drawn(drawn.first_items(12))
+  given.insert(given.size / 2, Study.estimate("stray", :fisher_z, 1.0, 1.0))
+  analysis = pool(given, grams(), options)
+  for study in analysis.weighted {
+    rerun = rerun_without(given, study.position, options)
+    expect study.without == rerun
+    expect study.is_decisive == (shows_effect(rerun) != shows_effect(analysis.pooled))
+  }
+}
