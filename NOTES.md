@@ -22,3 +22,5 @@
 - A study needs at least two subjects in each group for means, and four pairs for a correlation. A correlation of exactly 1 or -1 is excluded.
 - A study in which nobody had the event, or everybody did, is excluded from a ratio, but counts toward a risk difference.
 - A risk difference is never corrected itself. With a zero count, only its standard error is, by adding 0.5.
+- A study with no subgroup counts toward the pooled effect, but not toward any comparison. Subgroups' names are compared letter for letter.
+- Each subgroup has its own variance between studies, which is 0 for a subgroup of one. Comparisons use the subgroups' standard errors with the normal and chi-squared distributions, under every model.

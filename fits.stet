@@ -102,7 +102,7 @@ fn uncertainty(sums: Sums, study_count: Size, model: Model) -> (F64, Distributio
   (variance.sqrt(), :normal)
 }
 
-fn interval_around(center: F64, error: F64, shape: Distribution, confidence: F64) -> Interval {
+pub fn interval_around(center: F64, error: F64, shape: Distribution, confidence: F64) -> Interval {
   margin = shape.critical_value(confidence) * error
   Interval { low: center - margin, high: center + margin }
 }

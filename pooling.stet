@@ -5,11 +5,10 @@ pub module
 import ./disagreement
 import ./fits
 import ./influence
+import ./numerics/distributions
 import ./scales
 import ./studies
-import ./numerics/distributions
-
-pub type Degrees = distributions.Degrees
+import ./subgroups
 
 pub type Scale = scales.Scale
 
@@ -35,17 +34,30 @@ pub type Confidence = fits.Confidence
 pub type Fit = fits.Fit
 pub type PlannedError = fits.PlannedError
 pub type Interval = fits.Interval
+pub type Subgroup = subgroups.Subgroup
+pub type Difference = subgroups.Difference
 pub type Heterogeneity = disagreement.Heterogeneity
 pub type QTest = disagreement.QTest
+pub type Degrees = distributions.Degrees
 
-// Every number is on the analysis's scale. Both lists are in the order that the studies were given.
-pub data Analysis { scale: Scale, pooled: Fit, weighted: List<Weighted>, excluded: List<Excluded> }
+// Every number is on the analysis's scale. Studies are listed in the order that they were given.
+pub data Analysis {
+  scale: Scale,
+  pooled: Fit,
+  weighted: List<Weighted>,
+  excluded: List<Excluded>,
+  // Those that have a weighted study, in order of appearance.
+  subgroups: List<Subgroup>,
+  // The test of whether the subgroups differ, or none if there are fewer than two.
+  between_subgroups: QTest?,
+}
 
 // A study that counts toward the pooled effect.
 pub data Weighted {
   // Its index in the list that was passed to `pool`.
   position: Size,
   name: Text,
+  subgroup: Text?,
   effect: Effect,
   // Its share of the total weight, from 0 to 1.
   weight: F64,
@@ -86,6 +98,7 @@ pub fn pool(given: [Study], scale: Scale, options: Options = Options {}) -> Anal
     Weighted {
       position,
       name: given[position].name,
+      subgroup: given[position].subgroup,
       effect: effects[index],
       weight: shares[index],
       without,
@@ -93,11 +106,29 @@ pub fn pool(given: [Study], scale: Scale, options: Options = Options {}) -> Anal
     }
   })
 
-  Analysis { scale, pooled, weighted, excluded }
+  members = weighted.filter_map(study => study.subgroup.map(name => (copy name, study.effect)))
+  groups = subgroups.fit_each(members, options)
+  Analysis {
+    scale,
+    pooled,
+    weighted,
+    excluded,
+    subgroups: groups,
+    between_subgroups: subgroups.compare(groups),
+  }
 }
 
 // Returns the studies that each decide the conclusion.
 pub fn Analysis.decisive(self) -> List<Weighted> { @weighted.filter(study => study.is_decisive) }
+
+// Returns the first subgroup's effect less the second's, or none unless these name two different
+// subgroups of this analysis. It isn't adjusted for how many pairs you compare.
+pub fn Analysis.difference(self, first: Str, second: Str) -> Difference? {
+  if first == second { return none }
+  first_group = try @subgroups.first_where(group => group.name == first)
+  second_group = try @subgroups.first_where(group => group.name == second)
+  subgroups.difference(first_group.pooled, second_group.pooled)
+}
 
 fn screen(
   given: [Study],

@@ -8,7 +8,7 @@ const largest_magnitude = 1e50
 const smallest_error = 1e-50
 
 // The name is only a label, and needn't be unique.
-pub data Study { name: Text, evidence: Evidence }
+pub data Study { name: Text, evidence: Evidence, subgroup: Text? = none }
 
 pub type Evidence = estimate(Estimate) | counts(Counts) | means(Means) | correlation(Correlation)
 
@@ -59,6 +59,9 @@ pub Exclusion is Shown {
 pub fn Study.estimate(name: Str, take scale: Scale, value: F64, standard_error: F64) -> Study {
   Study { name, evidence: :estimate(Estimate { scale, value, standard_error }) }
 }
+
+// Returns this study as a member of a subgroup, such as a region or a method.
+pub fn Study.in_subgroup(self, subgroup: Str) -> Study { Study { ..self, subgroup } }
 
 // Puts the evidence on this scale, or fails with the reason that it can't be weighted there.
 pub fn Evidence.effect_on(self, scale: Scale, zero_counts: ZeroCounts = :proportional) -> Effect

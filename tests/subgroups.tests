@@ -1,0 +1,57 @@
+import pooling { Options, Study, pool }
+import ./helpers { Drawn, five_labs, from_drawn, grams, heterogeneity, in_grams, spans }
+
+fn labeled(given: [Study], names: [Str]) -> List<Study> {
+  List.filled_by(given.size, i => given[i].in_subgroup(names[i % names.size]))
+}
+
+test "two subgroups are pooled apart, and compared" {
+  analysis = pool(labeled(five_labs(), ["west", "west", "west", "east", "east"]), grams())
+  [west, east] = analysis.subgroups else panic("there are two subgroups")
+  expect west.name == "west" and west.pooled == pool(five_labs()[..3], grams()).pooled
+  expect east.name == "east" and east.pooled == pool(five_labs()[3..], grams()).pooled
+
+  between = analysis.between_subgroups else panic("two subgroups can be compared")
+  expect between.degrees_of_freedom == 1
+  expect between.q.is_near(0.0070438601989, 1e-11) and between.p_value.is_near(0.93311390934, 1e-9)
+
+  difference = analysis.difference("west", "east") else panic("both are subgroups")
+  expect difference.estimate.is_near(-0.068734183163, 1e-10)
+  expect spans(difference.interval, -1.6738837391, 1.5364153728)
+  expect difference.p_value.is_near(0.93311390934, 1e-9)
+}
+
+test "a difference has the analysis's confidence" {
+  given = labeled(in_grams([(1.0, 0.6), (3.0, 0.8)]), ["a", "b"])
+  difference = pool(given, grams(), Options { confidence: 0.99 }).difference("b", "a")
+  expect difference is some(found) and spans(found.interval, -0.575829304, 4.575829304)
+}
+
+test "unlabeled and excluded studies are in no subgroup" {
+  given = [
+    Study.estimate("labeled", grams(), 1.0, 1.0).in_subgroup("a"),
+    Study.estimate("unlabeled", grams(), 9.0, 1.0),
+    Study.estimate("stray", :fisher_z, 9.0, 1.0).in_subgroup(each("a", "b")),
+  ]
+
+  analysis = pool(given, grams())
+  expect analysis.pooled.estimate == 5.0
+  expect analysis.subgroups.map(group => (group.name, group.pooled.estimate)) == [("a", 1.0)]
+  expect analysis.between_subgroups is none
+  expect analysis.difference("a", each("a", "b")) is none
+}
+
+test "without labels there's nothing to compare" {
+  analysis = pool(five_labs(), grams())
+  expect analysis.subgroups.is_empty() and analysis.between_subgroups is none
+}
+
+test "under a fixed effect, Q splits into within and between subgroups" (drawn: List<Drawn>) {
+  if drawn.size < 2 { return }
+  analysis = pool(labeled(from_drawn(drawn), ["a", "b", "c"]), grams(), Options { model: :fixed })
+  inside = analysis.subgroups.sum(group => group.pooled.heterogeneity?.q_test.q else 0.0)
+  between = analysis.between_subgroups else panic("there are at least two subgroups")
+  total = heterogeneity(analysis).q_test.q
+  expect between.degrees_of_freedom == min(drawn.size, 3) - 1
+  expect (inside + between.q).is_near(total, 1e-10 * (1.0 + total))
+}
