@@ -6,6 +6,11 @@ import ./studies { Effect }
 pub fn fit_without(effects: [Effect], index: Size, options: Options) -> Fit? {
   require index < effects.size
 
+  claim (result is none) == (effects.size == 1)
+  claim if result is some(repeated) {
+    identical(repeated, fits.fit(effects[..index] + effects[index + 1..], options))
+  }
+
   rest = effects[..index] + effects[index + 1..]
   if rest.is_empty() { none } else { fits.fit(rest, options) }
 }
@@ -14,4 +19,9 @@ pub fn is_decisive(pooled: Fit, without: Fit?) -> Bool {
   // With no studies left, nothing rules out no effect.
   would_include = without?.interval.includes_no_effect() else true
   would_include != pooled.interval.includes_no_effect()
+}
+
+// Whether there's an interval, and 0 isn't in it.
+pub spec fn shows_effect(pooled: Fit?) -> Bool {
+  pooled is some(fit) and not (fit.interval.low <= 0.0 and 0.0 <= fit.interval.high)
 }

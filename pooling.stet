@@ -86,6 +86,64 @@ type Accepted { position: Size, effect: Effect }
 // The model is fitted again without each study, so the time grows with the square of their count.
 pub fn pool(given: [Study], scale: Scale, options: Options = Options {}) -> Analysis
     fails NothingToPool {
+  claim terminates
+
+  // Every study is either weighted or excluded, and only once.
+  claim if succeeds { result.weighted.size + result.excluded.size == given.size }
+  claim if succeeds {
+    every position in 0..given.size {
+      result.weighted.count(study => study.position == position)
+          + result.excluded.count(study => study.position == position)
+        == 1
+    }
+  }
+
+  // Each has its own effect or its own reason, and one usable study is enough.
+  claim if succeeds {
+    (every study in result.weighted {
+      gives(given, study.position, study.effect, scale, options.zero_counts)
+    }) and every study in result.excluded { explains(given, study, scale, options.zero_counts) }
+  }
+
+  claim every study in given {
+    if study.evidence.effect_on(scale, options.zero_counts) succeeds { succeeds }
+  }
+
+  claim if fails failure { failure.excluded.size == given.size }
+  claim if succeeds {
+    every study in result.weighted { study.name == given[study.position].name }
+  }
+
+  // A study is weighted only on a scale that it's compatible with, and has a correction on record
+  // exactly when it has a count of zero.
+  claim if succeeds {
+    every study in result.weighted {
+      given[study.position].evidence.is_compatible(scale)
+        and (study.effect.correction is not none) == given[study.position].evidence.has_zero_count()
+    }
+  }
+
+  // Only the weighted studies are pooled, and each repeat leaves out just its own study.
+  claim if succeeds {
+    identical(result.pooled, fits.fit(result.weighted.map(study => study.effect), options))
+  }
+
+  claim if succeeds {
+    every index, study in result.weighted {
+      identical(
+        study.without,
+        influence.fit_without(result.weighted.map(each => each.effect), index, options),
+      )
+    }
+  }
+
+  claim if succeeds {
+    every study in result.weighted {
+      study.is_decisive
+        == (influence.shows_effect(study.without) != influence.shows_effect(result.pooled))
+    }
+  }
+
   (accepted, excluded) = screen(given, scale, options.zero_counts)
   if accepted.is_empty() { fail NothingToPool { excluded } }
 
@@ -135,8 +193,26 @@ fn screen(
   scale: Scale,
   zero_counts: ZeroCounts,
 ) -> (List<Accepted>, List<Excluded>) {
+  claim result.0.size + result.1.size == given.size
+  claim every study in result.0 {
+    gives(given, study.position, study.effect, scale, zero_counts)
+  }
+
+  claim every study in result.1 { explains(given, study, scale, zero_counts) }
+  claim every position in 0..given.size { listings(result.0, result.1, position) == 1 }
+
   var accepted = List<Accepted>(), excluded = List<Excluded>()
   for position, study in given {
+    invariant accepted.size + excluded.size == position
+    invariant every each in accepted { each.position < position }
+    invariant every each in excluded { each.position < position }
+    invariant every each in accepted {
+      gives(given, each.position, each.effect, scale, zero_counts)
+    }
+
+    invariant every each in excluded { explains(given, each, scale, zero_counts) }
+    invariant every earlier in 0..position { listings(accepted, excluded, earlier) == 1 }
+
     effect = study.evidence.effect_on(scale, zero_counts) catch reason {
       excluded.push(Excluded { position, name: study.name, reason })
       continue
@@ -146,4 +222,33 @@ fn screen(
   }
 
   (accepted, excluded)
+}
+
+// The claims are written in terms of these definitions, which the code doesn't use.
+
+spec fn listings(accepted: [Accepted], excluded: [Excluded], position: Int) -> Int {
+  accepted.count(study => study.position == position)
+    + excluded.count(study => study.position == position)
+}
+
+// Whether the study at this position converts to this effect.
+spec fn gives(
+  given: [Study],
+  position: Size,
+  effect: Effect,
+  scale: Scale,
+  policy: ZeroCounts,
+) -> Bool {
+  position < given.size
+    and given[position].evidence.effect_on(scale, policy) returns converted
+    and identical(converted, effect)
+}
+
+// Whether the entry has the name of the study at its position, and the reason that it doesn't
+// convert.
+spec fn explains(given: [Study], entry: Excluded, scale: Scale, policy: ZeroCounts) -> Bool {
+  entry.position < given.size
+    and entry.name == given[entry.position].name
+    and given[entry.position].evidence.effect_on(scale, policy) fails reason
+    and reason == entry.reason
 }

@@ -66,6 +66,15 @@ pub fn Study.in_subgroup(self, subgroup: Str) -> Study { Study { ..self, subgrou
 // Puts the evidence on this scale, or fails with the reason that it can't be weighted there.
 pub fn Evidence.effect_on(self, scale: Scale, zero_counts: ZeroCounts = :proportional) -> Effect
     fails Exclusion {
+  claim if not @is_compatible(scale) {
+    fails :incompatible_scale
+  } else {
+    never fails :incompatible_scale
+  }
+
+  claim if succeeds { (result.correction is not none) == @has_zero_count() }
+  claim if succeeds { result.is_in_range() }
+
   effect = match self {
     :estimate(estimate) => estimate.effect_on(scale)
     :counts(counts) => counts.effect_on(scale, zero_counts)
@@ -89,4 +98,24 @@ fn Estimate.effect_on(self, scale: Scale) -> Effect fails Exclusion {
   // This is usually a percentage, which would swamp the studies that gave a fraction.
   if scale is :risk_difference and @value.abs() > 1.0 { fail :impossible_value }
   Effect { value: @value, standard_error: @standard_error }
+}
+
+// The claims are written in terms of these definitions, which the code doesn't use.
+
+pub spec fn Evidence.is_compatible(self, scale: Scale) -> Bool {
+  match self {
+    :estimate(estimate) => estimate.scale == scale
+    :counts(_) => scale is :log_odds_ratio | :log_risk_ratio | :risk_difference
+    :means(means) => scale is :standardized_mean_difference
+      or (scale is :mean_difference(unit) and unit == means.unit)
+    :correlation(_) => scale is :fisher_z
+  }
+}
+
+pub spec fn Evidence.has_zero_count(self) -> Bool {
+  self is :counts(counts)
+    and (counts.treated.events == 0
+      or counts.control.events == 0
+      or counts.treated.total - counts.treated.events == 0
+      or counts.control.total - counts.control.events == 0)
 }
