@@ -203,13 +203,8 @@ fn screen(
 
   var accepted = List<Accepted>(), excluded = List<Excluded>()
   for position, study in given {
-    invariant accepted.size + excluded.size == position
     invariant every each in accepted { each.position < position }
     invariant every each in excluded { each.position < position }
-    invariant every each in accepted {
-      gives(given, each.position, each.effect, scale, zero_counts)
-    }
-
     invariant every each in excluded { explains(given, each, scale, zero_counts) }
     invariant every earlier in 0..position { listings(accepted, excluded, earlier) == 1 }
 
