@@ -1,18 +1,18 @@
-import pooling { Estimator, Model, Options, pool }
+import pooling { Estimator, Model, Options, Scale, Study, pool }
 import ./helpers { five_labs, grams, heterogeneity, in_grams }
 
 // These reach a little past what's accepted, at both ends.
 type Exponent = Int where -52 <= it <= 52
 data Wild { digits: i8, exponent: Exponent, error_exponent: Exponent }
 
-fn expect_sound_result(results: [(F64, F64)], options: Options) {
-  analysis = pool(in_grams(results), grams(), options) catch failure {
-    expect failure.excluded.size == results.size
+fn expect_sound_result(given: [Study], scale: Scale, options: Options) {
+  analysis = pool(given, scale, options) catch failure {
+    expect failure.excluded.size == given.size
     return
   }
 
   pooled = analysis.pooled
-  expect analysis.weighted.size + analysis.excluded.size == results.size
+  expect analysis.weighted.size + analysis.excluded.size == given.size
   expect analysis.weighted.any(study => study.effect.value <= pooled.estimate)
   expect analysis.weighted.any(study => study.effect.value >= pooled.estimate)
   expect analysis.weighted.all(study => 0.0 < study.weight <= 1.0)
@@ -24,10 +24,19 @@ fn expect_sound_result(results: [(F64, F64)], options: Options) {
     expect measured.tau_squared.is_finite() and measured.tau_squared >= 0.0
     expect 0.0 <= measured.i_squared <= 1.0 and 0.0 <= measured.q_test.p_value <= 1.0
   }
+
+  if analysis.between_subgroups is some(between) { expect 0.0 <= between.p_value <= 1.0 }
 }
 
 test "any floats give a sound result" (results: List<(F64, F64)>, options: Options) {
-  expect_sound_result(results, options)
+  expect_sound_result(in_grams(results), grams(), options)
+}
+
+test "any raw summaries give a sound result" (given: List<Study>, options: Options) {
+  scale: Scale = each(
+    :log_odds_ratio, :log_risk_ratio, :risk_difference, :standardized_mean_difference, :fisher_z,
+  )
+  expect_sound_result(given, scale, options)
 }
 
 test "any mix of magnitudes gives a sound result" (drawn: List<Wild>, options: Options) {
@@ -35,14 +44,14 @@ test "any mix of magnitudes gives a sound result" (drawn: List<Wild>, options: O
     (F64(study.digits) * 10.0.powi(study.exponent), 10.0.powi(study.error_exponent))
   })
 
-  expect_sound_result(results, options)
+  expect_sound_result(in_grams(results), grams(), options)
 }
 
 test "the corners of the accepted range give a sound result" {
   options = Options { model: each(Model.all), estimator: each(Estimator.all) }
   results = [(1e50, each(1e-50, 1e50)), (each(-1e50, 1e50), each(1e-50, 1e50)), (0.0, 1e-50)]
   expect pool(in_grams(results), grams(), options).excluded.is_empty()
-  expect_sound_result(results, options)
+  expect_sound_result(in_grams(results), grams(), options)
 }
 
 test "a study with nearly all the weight doesn't turn rounding into disagreement" {
