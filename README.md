@@ -1,3 +1,84 @@
 # pooling
+Combines separate studies' estimates of one effect, under fixed or random effects. It measures how much they disagree, gives a range for the next study, compares subgroups, and shows whether any single study decides the conclusion.
 
-Combines estimates from separate studies under fixed or random effects. See SPEC.md.
+Add it to a Stet program with `stet add PATH/TO/pooling stats/pooling`, and then:
+
+```stet
+import stats/pooling { Sample, Scale, Study }
+
+fn main() {
+  grams: Scale = :mean_difference("g")
+  treated = Sample { mean: 21.4, standard_deviation: 2.0, size: 30 }
+  control = Sample { mean: 20.9, standard_deviation: 2.2, size: 30 }
+  studies = [
+    Study.estimate("Oslo", grams, 0.9, 0.3),
+    Study.estimate("Lima", grams, 0.3, 0.4),
+    Study.means("Pune", "g", treated, control),
+    Study.estimate("Reno", :mean_difference("oz"), 0.03, 0.01),
+  ]
+
+  analysis = pooling.pool(studies, grams)
+  interval = analysis.pooled.interval
+  Console.print("{interval.low.to_fixed(2)} to {interval.high.to_fixed(2)} g")
+  for study in analysis.decisive() { Console.print("{study.name} decides it") }
+  for study in analysis.excluded { Console.print("{study.name} is out: {study.reason}") }
+}
+```
+```text
+0.22 to 1.09 g
+Oslo decides it
+Reno is out: it can't be put on the scale of the analysis
+```
+demo/main.stet is a longer program, with counts and subgroups.
+
+## Studies
+| Make one with | It can be pooled as |
+|-|-|
+| `Study.estimate(name, scale, value, standard_error)` | That same scale. Give a ratio as its logarithm. For a scale of your own, use `:other("its name")` |
+| `Study.counts(name, treated, control)`, each an `Arm { events, total }` | `:log_odds_ratio`, `:log_risk_ratio` or `:risk_difference` |
+| `Study.means(name, unit, treated, control)`, each a `Sample` | `:mean_difference(unit)` or `:standardized_mean_difference` (Hedges' g) |
+| `Study.correlation(name, coefficient, pairs)` | `:fisher_z` |
+
+`study.in_subgroup("north")` labels one. Effects are treated against control, and 0 means no effect on every scale. Units have to match letter for letter, and aren't converted. An estimate or a standard error over 1e50, or a standard error under 1e-50, is excluded, since the sums might not fit in a float.
+
+## Options
+Pass them as in `pooling.pool(studies, scale, pooling.Options { model: :fixed })`. The default is listed first.
+
+| Option | Values |
+|-|-|
+| `model` | `:random`, `:fixed`, or `:random_hartung_knapp`, whose wider interval is safer with few studies |
+| `estimator` | `:reml`, `:der_simonian_laird` or `:paule_mandel`, for the variance between studies |
+| `confidence` | 0.95, or any number between 0 and 1 |
+| `zero_counts` | `:proportional` adds each group's share of the subjects to its counts, and never gives a smaller standard error than `:half`, which adds 0.5. `:exclude` leaves the study out |
+
+To match programs that always add 0.5, choose `:half`. It differs from the default only for groups of unequal size, where it can reverse a study's direction.
+
+## Results
+`pool` fails, with each study's reason, only if no study can be weighted. Its numbers are on the analysis's scale, and `scale.back_transform(value)` gives the ratio or the correlation.
+
+| In the `Analysis` | What it holds |
+|-|-|
+| `pooled` | The `estimate`, `standard_error`, `interval` and `p_value` |
+| `pooled.heterogeneity` | Cochran's `q_test`, `i_squared` (from Q) and `tau_squared`. It's none for one study |
+| `pooled.next_study()` | The range for the next study's true effect, or with `next_study(standard_error)`, for its estimate. Random effects need three studies. A fixed effect assumes that the true effect never varies |
+| `weighted` | Each study's `effect`, with any `effect.correction`, its `weight`, the result `without` it, and `is_decisive` |
+| `decisive()` | Just the decisive studies |
+| `excluded` | Each other study, with its `reason` |
+| `subgroups`, `between_subgroups`, `difference(a, b)` | Each subgroup's own result, the test of whether they differ, and one less another |
+
+The model is fitted again without each study, so the time grows with the square of their count. With the defaults, 1,000 studies took 0.2 seconds, and 10,000 took 22.
+
+## What's proved
+For every call of `pool` that returns:
+- Every study is either weighted or excluded, exactly once. An excluded one has the reason that its own conversion gave, and one usable study is enough for a result.
+- A study is weighted only on a scale and in a unit that it's compatible with, and only the weighted studies go into the pooled effect.
+- A weighted study has a correction on record exactly when it has a count of zero.
+- The result without a study is the same model, fitted to all the other weighted studies.
+- A study is marked decisive exactly when leaving it out changes whether the interval includes no effect. With no study left, no effect counts as included.
+
+`pool` is also proved never to loop forever.
+
+## What's only tested
+All of the arithmetic is only tested: conversions, the sizes of corrections, weights, intervals, p-values, the range for the next study and everything about subgroups. The tests compare it with values worked out in high precision, and with the well-known results for the BCG vaccine trials. Generated studies, from 1e-52 to 1e52 and with invalid numbers, test that `pool` doesn't panic, that the pooled effect lies among the estimates, and that the weights add up to 1.
+
+The searches for a variance and for a t probability check at run time that they found an answer, and panic if they didn't. No input is known to cause that.
