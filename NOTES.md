@@ -1,7 +1,7 @@
 # Notes
 
 ## Open questions
-- **Is a lone study decisive?** Leaving it out leaves no interval at all. No evidence can't rule out "no effect", so a lone study is called decisive exactly when its own interval excludes no effect.
+- **Is a lone study decisive?** Leaving it out leaves no interval at all. With no studies, nothing rules out "no effect", so a lone study is called decisive exactly when its own interval excludes no effect.
 - **Does a study on another scale stop the analysis?** It doesn't. The caller names the scale, and a study that can't be put on it is excluded with that reason.
 - **Is the range for the next study about its true effect, or about what it will measure?** Both are given. The second needs the standard error that the next study will have.
 - **Which correction for zero counts?** The spec names none. Adding 0.5, as most programs do, can turn an effect around when the groups differ in size, so the default adds each group's share of the subjects. The two agree for equal groups, and `:half` is an option.
