@@ -40,19 +40,31 @@ pub fn Interval.includes_no_effect(self) -> Bool { @low <= 0.0 <= @high }
 pub fn fit(effects: [Effect], options: Options) -> Fit {
   require not effects.is_empty()
 
+  claim is_among(result.estimate, effects)
+
   centered = Centered(effects)
   heterogeneity = disagreement.measure(centered, options.estimator)
   sums = centered.sums(modeled_variance(options.model, heterogeneity))
   (standard_error, shape) = uncertainty(sums, effects.size, options.model)
+  estimate = kept_among(sums.mean, effects)
   Fit {
     study_count: effects.size,
-    estimate: sums.mean,
+    estimate,
     standard_error,
-    interval: interval_around(sums.mean, standard_error, shape, options.confidence),
-    p_value: shape.two_sided_p(sums.mean / standard_error),
+    interval: interval_around(estimate, standard_error, shape, options.confidence),
+    p_value: shape.two_sided_p(estimate / standard_error),
     heterogeneity,
     options,
   }
+}
+
+// A weight times a distance can be so small that it rounds up to nearly double, and that can carry
+// the mean past every estimate.
+fn kept_among(mean: F64, effects: [Effect]) -> F64 {
+  values = effects.map(effect => effect.value)
+  lowest = values.min() else panic("there's an effect")
+  highest = values.max() else panic("there's an effect")
+  mean.clamp(lowest, highest)
 }
 
 // Returns the range for the next study's true effect. Pass the standard error that the study will
@@ -105,4 +117,12 @@ fn uncertainty(sums: Sums, study_count: Size, model: Model) -> (F64, Distributio
 pub fn interval_around(center: F64, error: F64, shape: Distribution, confidence: F64) -> Interval {
   margin = shape.critical_value(confidence) * error
   Interval { low: center - margin, high: center + margin }
+}
+
+// The claims are written in terms of these definitions, which the code doesn't use.
+
+// Whether the estimate is neither below all of the effects nor above them all. A NaN is neither.
+pub spec fn is_among(estimate: F64, effects: [Effect]) -> Bool {
+  (any effect in effects { not (estimate < effect.value) })
+    and any effect in effects { not (estimate > effect.value) }
 }

@@ -129,6 +129,10 @@ pub fn pool(given: [Study], scale: Scale, options: Options = Options {}) -> Anal
   }
 
   claim if succeeds {
+    fits.is_among(result.pooled.estimate, result.weighted.map(study => study.effect))
+  }
+
+  claim if succeeds {
     every index, study in result.weighted {
       identical(
         study.without,

@@ -1,9 +1,17 @@
-import pooling { Estimator, Model, Options, Scale, Study, pool }
+import pooling { Analysis, Estimator, Model, Options, Scale, Study, pool }
 import ./helpers { five_labs, grams, heterogeneity, in_grams }
 
 // These reach a little past what's accepted, at both ends.
 type Exponent = Int where -52 <= it <= 52
 data Wild { digits: i8, exponent: Exponent, error_exponent: Exponent }
+
+// Whether the reported weights are the ones behind the pooled effect. The last term allows for the
+// smallest float over the smallest weight, which is what a product that underflows can lose.
+fn is_weighted_mean(analysis: Analysis) -> Bool {
+  mean = analysis.weighted.sum(study => study.weight * study.effect.value)
+  magnitude = analysis.weighted.sum(study => study.weight * study.effect.value.abs())
+  analysis.pooled.estimate.is_near(mean, 1e-12 * magnitude + 1e-222)
+}
 
 fn expect_sound_result(given: [Study], scale: Scale, options: Options) {
   analysis = pool(given, scale, options) catch failure {
@@ -17,6 +25,7 @@ fn expect_sound_result(given: [Study], scale: Scale, options: Options) {
   expect analysis.weighted.any(study => study.effect.value >= pooled.estimate)
   expect analysis.weighted.all(study => 0.0 < study.weight <= 1.0)
   expect analysis.weighted.sum(study => study.weight).is_near(1.0, 1e-12)
+  expect is_weighted_mean(analysis)
   expect pooled.interval.low <= pooled.estimate <= pooled.interval.high
   expect (pooled.interval.high - pooled.interval.low).is_finite()
   expect pooled.standard_error > 0.0 and 0.0 <= pooled.p_value <= 1.0
@@ -52,6 +61,13 @@ test "the corners of the accepted range give a sound result" {
   results = [(1e50, each(1e-50, 1e50)), (each(-1e50, 1e50), each(1e-50, 1e50)), (0.0, 1e-50)]
   expect pool(in_grams(results), grams(), options).excluded.is_empty()
   expect_sound_result(in_grams(results), grams(), options)
+}
+
+test "rounding among the smallest floats doesn't carry the pooled effect past the estimates" {
+  (size, standard_error) = each((2.6e-224, 1e50), (5e-324, 1.3))
+  value = size * each(1.0, -1.0)
+  given = in_grams([(0.0, standard_error)] + List.filled(12, (value, standard_error)))
+  expect_sound_result(given, grams(), Options { model: each(Model.all) })
 }
 
 test "a study with nearly all the weight doesn't turn rounding into disagreement" {
