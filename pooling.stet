@@ -109,9 +109,24 @@ pub fn pool(given: [Study], scale: Scale, options: Options = Options {}) -> Anal
     if study.evidence.effect_on(scale, options.zero_counts) succeeds { succeeds }
   }
 
-  claim if fails failure { failure.excluded.size == given.size }
+  // A failure lists every study in its own place, with its own reason.
+  claim if fails failure {
+    failure.excluded.size == given.size and every position, study in failure.excluded {
+      study.position == position and explains(given, study, scale, options.zero_counts)
+    }
+  }
+
+  // The result keeps the scale, the labels and the order that it was given.
+  claim if succeeds { result.scale == scale }
   claim if succeeds {
-    every study in result.weighted { study.name == given[study.position].name }
+    every study in result.weighted {
+      study.name == given[study.position].name and study.subgroup == given[study.position].subgroup
+    }
+  }
+
+  claim if succeeds {
+    is_rising(result.weighted.map(study => study.position))
+      and is_rising(result.excluded.map(study => study.position))
   }
 
   // A study is weighted only on a scale that it's compatible with, and has a correction on record
@@ -181,7 +196,11 @@ pub fn pool(given: [Study], scale: Scale, options: Options = Options {}) -> Anal
 }
 
 // Returns the studies that each decide the conclusion.
-pub fn Analysis.decisive(self) -> List<Weighted> { @weighted.filter(study => study.is_decisive) }
+pub fn Analysis.decisive(self) -> List<Weighted> {
+  claim identical(result, @weighted.filter(study => study.is_decisive))
+
+  @weighted.filter(study => study.is_decisive)
+}
 
 // Returns the first subgroup's effect less the second's, or none unless these name two different
 // subgroups of this analysis. It isn't adjusted for how many pairs you compare.
@@ -204,6 +223,11 @@ fn screen(
 
   claim every study in result.1 { explains(given, study, scale, zero_counts) }
   claim every position in 0..given.size { listings(result.0, result.1, position) == 1 }
+  claim is_rising(result.0.map(study => study.position))
+  claim is_rising(result.1.map(study => study.position))
+  claim if result.0.is_empty() {
+    every position, study in result.1 { study.position == position }
+  }
 
   var accepted = List<Accepted>(), excluded = List<Excluded>()
   for position, study in given {
@@ -228,6 +252,10 @@ fn screen(
 spec fn listings(accepted: [Accepted], excluded: [Excluded], position: Int) -> Int {
   accepted.count(study => study.position == position)
     + excluded.count(study => study.position == position)
+}
+
+spec fn is_rising(positions: [Size]) -> Bool {
+  every index in 1..positions.size { positions[index - 1] < positions[index] }
 }
 
 // Whether the study at this position converts to this effect.

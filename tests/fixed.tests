@@ -33,6 +33,7 @@ test "a study that can't be pooled is excluded with its reason, and changes noth
   ]
 
   analysis = pool(given, grams(), fixed)
+  expect analysis.scale == grams()
   expect analysis.pooled.estimate == 2.0
   expect analysis.weighted.map(study => (study.position, study.name)) == [(1, "good")]
   expect analysis.excluded == [
@@ -53,3 +54,20 @@ test "with nothing to pool, the failure has the reasons" {
 
   panic("a study with no error was pooled")
 }
+
+test "when every study is excluded, each keeps its own reason" {
+  _ = pool(in_grams([(1e60, 1.0), (F64.nan(), 1.0), (1.0, 0.0)]), grams()) catch failure {
+    expect failure.excluded == [
+      Excluded { position: 0, name: "0", reason: :out_of_range },
+      Excluded { position: 1, name: "1", reason: :not_finite },
+      Excluded { position: 2, name: "2", reason: :error_not_positive },
+    ]
+
+    expect "{failure}".ends_with("because {failure.excluded[0].reason}")
+    return
+  }
+
+  panic("an unusable study was pooled")
+}
+
+expect "{NothingToPool { excluded: [] }}" == "there are no studies to pool"

@@ -19,6 +19,11 @@ test "a study that hides an effect is decisive" {
     and spans(rest.interval, 0.116013743, 1.089616954)
 }
 
+test "when an effect needs several studies, each of them is decisive" {
+  given = in_grams([(1.6, 1.0), (0.9, 3.0), (1.5, 1.0)])
+  expect decisive_names(given, fixed) == ["0", "2"]
+}
+
 test "no study is decisive when the rest say the same" {
   expect decisive_names(in_grams([(3.0, 1.0), (3.1, 1.0), (2.9, 1.0)]), Options {}).is_empty()
   expect decisive_names(in_grams([(0.1, 1.0), (-0.1, 1.0)]), Options {}).is_empty()
@@ -55,5 +60,6 @@ test "leaving a study out is the same as never passing it" (drawn: List<Drawn>, 
     rerun = rerun_without(given, study.position, options)
     expect study.without == rerun
     expect study.is_decisive == (shows_effect(rerun) != shows_effect(analysis.pooled))
+    expect analysis.decisive().has(study) == study.is_decisive
   }
 }

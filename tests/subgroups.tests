@@ -41,6 +41,14 @@ test "unlabeled and excluded studies are in no subgroup" {
   expect analysis.difference("a", each("a", "b")) is none
 }
 
+test "an excluded study doesn't shift the labels of those after it" {
+  given = labeled(in_grams([(9.0, 0.0), (1.0, 1.0), (2.0, 1.0)]), ["a", "b", "c"])
+  analysis = pool(given, grams())
+  expect analysis.weighted.map(study => study.subgroup else "") == ["b", "c"]
+  expect analysis.subgroups.map(group => (group.name, group.pooled.estimate))
+    == [("b", 1.0), ("c", 2.0)]
+}
+
 test "without labels there's nothing to compare" {
   analysis = pool(five_labs(), grams())
   expect analysis.subgroups.is_empty() and analysis.between_subgroups is none
