@@ -163,6 +163,24 @@ pub fn pool(given: [Study], scale: Scale, options: Options = Options {}) -> Anal
     }
   }
 
+  // Each subgroup is listed once, and is the same model fitted to just its own weighted studies.
+  claim if succeeds {
+    every study in result.weighted {
+      if study.subgroup is some(name) { result.subgroups.count(group => group.name == name) == 1 }
+    }
+  }
+
+  claim if succeeds {
+    every group in result.subgroups {
+      not members_of(result.weighted, group.name).is_empty()
+        and identical(group.pooled, fits.fit(members_of(result.weighted, group.name), options))
+    }
+  }
+
+  claim if succeeds {
+    identical(result.between_subgroups, subgroups.compare(result.subgroups))
+  }
+
   (accepted, excluded) = screen(given, scale, options.zero_counts)
   if accepted.is_empty() { fail NothingToPool { excluded } }
 
@@ -183,8 +201,7 @@ pub fn pool(given: [Study], scale: Scale, options: Options = Options {}) -> Anal
     }
   })
 
-  members = weighted.filter_map(study => study.subgroup.map(name => (copy name, study.effect)))
-  groups = subgroups.fit_each(members, options)
+  groups = subgroups.fit_each(labeled_effects(weighted), options)
   Analysis {
     scale,
     pooled,
@@ -205,10 +222,38 @@ pub fn Analysis.decisive(self) -> List<Weighted> {
 // Returns the first subgroup's effect less the second's, or none unless these name two different
 // subgroups of this analysis. It isn't adjusted for how many pairs you compare.
 pub fn Analysis.difference(self, first: Str, second: Str) -> Difference? {
+  claim (result is not none)
+    == (first != second
+      and @subgroups.any(group => group.name == first)
+      and @subgroups.any(group => group.name == second))
+  claim if result is some(found) {
+    any a in @subgroups {
+      any b in @subgroups {
+        a.name == first
+          and b.name == second
+          and identical(found.estimate, a.pooled.estimate - b.pooled.estimate)
+      }
+    }
+  }
+
   if first == second { return none }
   first_group = try @subgroups.first_where(group => group.name == first)
   second_group = try @subgroups.first_where(group => group.name == second)
   subgroups.difference(first_group.pooled, second_group.pooled)
+}
+
+fn labeled_effects(weighted: [Weighted]) -> List<(Text, Effect)> {
+  claim every study in weighted {
+    if study.subgroup is some(name) {
+      any member in result { member.0 == name }
+    }
+  }
+
+  claim every name: Text {
+    identical(subgroups.effects_of(result, name), members_of(weighted, name))
+  }
+
+  weighted.filter_map(study => study.subgroup.map(name => (copy name, study.effect)))
 }
 
 fn screen(
@@ -256,6 +301,10 @@ spec fn listings(accepted: [Accepted], excluded: [Excluded], position: Int) -> I
 
 spec fn is_rising(positions: [Size]) -> Bool {
   every index in 1..positions.size { positions[index - 1] < positions[index] }
+}
+
+spec fn members_of(weighted: [Weighted], subgroup: Str) -> [Effect] {
+  weighted.filter(study => study.subgroup == subgroup).map(study => study.effect)
 }
 
 // Whether the study at this position converts to this effect.

@@ -13,13 +13,24 @@ pub data Difference { estimate: F64, standard_error: F64, interval: Interval, p_
 
 // Takes each effect with its subgroup's name, and returns the subgroups in order of appearance.
 pub fn fit_each(members: [(Text, Effect)], options: Options) -> List<Subgroup> {
-  var groups = Map<Text, List<Effect>>()
-  for (name, effect) in members { groups.get_or_insert(name, []).push(effect) }
-  groups.map((name, effects) => Subgroup { name, pooled: fits.fit(effects, options) })
+  claim every member in members { result.count(group => group.name == member.0) == 1 }
+  claim every group in result {
+    not effects_of(members, group.name).is_empty()
+      and identical(group.pooled, fits.fit(effects_of(members, group.name), options))
+  }
+
+  groups = members.group_by(member => member.0)
+  groups.map((name, group) => Subgroup {
+    name,
+    pooled: fits.fit(group.map(member => member.1), options),
+  })
 }
 
 // Tests whether the subgroups' effects differ. Returns none if there are fewer than two.
 pub fn compare(groups: [Subgroup]) -> QTest? {
+  claim (result is none) == (groups.size < 2)
+  claim if result is some(between) { between.degrees_of_freedom == groups.size - 1 }
+
   if groups.is_empty() { return none }
   effects = groups.map(group => Effect {
     value: group.pooled.estimate,
@@ -39,4 +50,10 @@ pub fn difference(first: Fit, second: Fit) -> Difference {
     interval: fits.interval_around(estimate, standard_error, :normal, first.options.confidence),
     p_value: Distribution.normal.two_sided_p(estimate / standard_error),
   }
+}
+
+// The claims are written in terms of this definition, which the code doesn't use.
+
+pub spec fn effects_of(members: [(Text, Effect)], name: Str) -> [Effect] {
+  members.filter(member => member.0 == name).map(member => member.1)
 }

@@ -1,4 +1,4 @@
-import pooling { Options, Study, pool }
+import pooling { Model, Options, Study, pool }
 import ./helpers { Drawn, five_labs, from_drawn, grams, heterogeneity, in_grams, spans }
 
 fn labeled(given: [Study], names: [Str]) -> List<Study> {
@@ -21,10 +21,47 @@ test "two subgroups are pooled apart, and compared" {
   expect difference.p_value.is_near(0.93311390934, 1e-9)
 }
 
-test "a difference has the analysis's confidence" {
+test "a difference has the analysis's confidence, and is normal under every model" {
   given = labeled(in_grams([(1.0, 0.6), (3.0, 0.8)]), ["a", "b"])
-  difference = pool(given, grams(), Options { confidence: 0.99 }).difference("b", "a")
-  expect difference is some(found) and spans(found.interval, -0.575829304, 4.575829304)
+  (confidence, low, high) = each((0.99, -0.575829304, 4.575829304), (0.5, 1.32551025, 2.67448975))
+  analysis = pool(given, grams(), Options { confidence, model: each(Model.all) })
+  difference = analysis.difference("b", "a") else panic("both are subgroups")
+  expect spans(difference.interval, low, high)
+  expect difference.standard_error.is_near(1.0, 1e-12)
+  expect difference.p_value.is_near(0.045500264, 1e-9)
+}
+
+test "subgroups are named letter for letter, and listed in order of appearance" {
+  analysis = pool(labeled(five_labs(), ["ab", "a", "A", "a", "a "]), grams())
+  expect analysis.subgroups.map(group => (group.name, Int(group.pooled.study_count)))
+    == [("ab", 1), ("a", 2), ("A", 1), ("a ", 1)]
+  expect analysis.difference("A", "ab") is some(found) and found.estimate.is_near(0.25, 1e-12)
+  expect analysis.difference("b", "a") is none
+}
+
+type Region = north | south | east
+data Placed { result: Drawn, region: Region?, is_stray: Bool }
+
+test "a subgroup is the same as its studies alone" (drawn: List<Placed>, options: Options) {
+  var given = from_drawn(drawn.map(study => study.result))
+  for position, study in drawn {
+    if study.is_stray {
+      given[position] = Study.estimate("stray", :fisher_z, 1.0, 1.0)
+    }
+
+    if study.region is some(region) { given[position] = given[position].in_subgroup(region.name) }
+  }
+
+  analysis = pool(given, grams(), options) catch _ { return }
+  for region in Region.all {
+    listed = analysis.subgroups.filter(group => group.name == region.name)
+    alone = pool(given.filter(study => study.subgroup == region.name), grams(), options) catch _ {
+      expect listed.is_empty()
+      continue
+    }
+
+    expect listed.map(group => group.pooled) == [alone.pooled]
+  }
 }
 
 test "unlabeled and excluded studies are in no subgroup" {
