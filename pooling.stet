@@ -10,6 +10,8 @@ import ./scales
 import ./studies
 import ./subgroups
 
+part reruns
+
 pub type Scale = scales.Scale
 
 pub type Study = studies.Study
@@ -137,6 +139,19 @@ pub fn pool(given: [Study], scale: Scale, options: Options = Options {}) -> Anal
         and (study.effect.correction is not none) == given[study.position].evidence.has_zero_count()
     }
   }
+
+  // The weighted effects depend on nothing but the usable studies. reruns.stet builds on this.
+  claim if succeeds {
+    identical(result.weighted.map(study => study.effect), usable(given, scale, options.zero_counts))
+  }
+
+  claim if succeeds {
+    every index, study in result.weighted {
+      index == usable(given[..study.position], scale, options.zero_counts).size
+    }
+  }
+
+  claim fails == usable(given, scale, options.zero_counts).is_empty()
 
   // Only the weighted studies are pooled, and each repeat leaves out just its own study.
   claim if succeeds {
@@ -274,12 +289,25 @@ fn screen(
     every position, study in result.1 { study.position == position }
   }
 
+  claim identical(result.0.map(study => study.effect), usable(given, scale, zero_counts))
+  claim every index, study in result.0 {
+    index == usable(given[..study.position], scale, zero_counts).size
+  }
+
   var accepted = List<Accepted>(), excluded = List<Excluded>()
   for position, study in given {
     invariant every each in accepted { each.position < position }
     invariant every each in excluded { each.position < position }
     invariant every each in excluded { explains(given, each, scale, zero_counts) }
     invariant every earlier in 0..position { listings(accepted, excluded, earlier) == 1 }
+    invariant identical(
+      accepted.map(each => each.effect),
+      usable(given[..position], scale, zero_counts),
+    )
+
+    invariant every index, each in accepted {
+      index == usable(given[..each.position], scale, zero_counts).size
+    }
 
     effect = study.evidence.effect_on(scale, zero_counts) catch reason {
       excluded.push(Excluded { position, name: study.name, reason })
@@ -301,6 +329,13 @@ spec fn listings(accepted: [Accepted], excluded: [Excluded], position: Int) -> I
 
 spec fn is_rising(positions: [Size]) -> Bool {
   every index in 1..positions.size { positions[index - 1] < positions[index] }
+}
+
+// The effects of the studies that can be put on this scale, in order.
+spec fn usable(given: [Study], scale: Scale, policy: ZeroCounts) -> [Effect] {
+  last = given.last() else return []
+  earlier = usable(given[..given.size - 1], scale, policy)
+  if last.evidence.effect_on(scale, policy) returns effect { earlier + [effect] } else { earlier }
 }
 
 spec fn members_of(weighted: [Weighted], subgroup: Str) -> [Effect] {

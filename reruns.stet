@@ -1,0 +1,86 @@
+// Rules that compare two calls of `pool`. Nothing here runs.
+part of pooling
+
+// The result without a study is what `pool` gives for the other studies, and it's none exactly when
+// that call would fail.
+pub proof fn leaving_out_is_a_rerun(
+  given: [Study],
+  rest: [Study],
+  scale: Scale,
+  options: Options,
+  analysis: Analysis,
+  index: Size,
+) {
+  require pool(given, scale, options) returns first and identical(first, analysis)
+  require index < analysis.weighted.size
+  require leaves_out(given, analysis.weighted[index].position, rest)
+
+  claim if pool(rest, scale, options) returns rerun {
+    identical(analysis.weighted[index].without, some(rerun.pooled))
+  }
+
+  claim if pool(rest, scale, options) fails _ { analysis.weighted[index].without is none }
+
+  spec position = analysis.weighted[index].position
+  spec effects = usable(given, scale, options.zero_counts)
+  usable_around(given, position, scale, options.zero_counts)
+  prove identical(analysis.weighted.map(study => study.effect), effects)
+  prove index == usable(given[..position], scale, options.zero_counts).size
+  prove usable(given[..position + 1], scale, options.zero_counts).size == index + 1
+  prove identical(usable(rest, scale, options.zero_counts), effects[..index] + effects[index + 1..])
+}
+
+// An excluded study has no say in the pooled result, whatever its numbers are.
+pub proof fn excluded_changes_nothing(
+  given: [Study],
+  rest: [Study],
+  scale: Scale,
+  options: Options,
+  analysis: Analysis,
+  index: Size,
+) {
+  require pool(given, scale, options) returns first and identical(first, analysis)
+  require index < analysis.excluded.size
+  require leaves_out(given, analysis.excluded[index].position, rest)
+
+  claim if pool(rest, scale, options) returns rerun { identical(rerun.pooled, analysis.pooled) }
+
+  spec position = analysis.excluded[index].position
+  usable_around(given, position, scale, options.zero_counts)
+  prove explains(given, analysis.excluded[index], scale, options.zero_counts)
+  prove identical(
+    usable(rest, scale, options.zero_counts),
+    usable(given, scale, options.zero_counts),
+  )
+}
+
+spec fn leaves_out(given: [Study], position: Size, rest: [Study]) -> Bool {
+  position < given.size and identical(rest, given[..position] + given[position + 1..])
+}
+
+proof fn usable_around(given: [Study], position: Size, scale: Scale, policy: ZeroCounts) {
+  require position < given.size
+
+  spec before = given[..position]
+  spec after = given[position + 1..]
+  spec own = usable([given[position]], scale, policy)
+  claim identical(
+    usable(given, scale, policy),
+    usable(before, scale, policy) + own + usable(after, scale, policy),
+  )
+  claim identical(
+    usable(before + after, scale, policy),
+    usable(before, scale, policy) + usable(after, scale, policy),
+  )
+
+  usable_join(given[..position + 1], after, scale, policy)
+  usable_join(before, [given[position]], scale, policy)
+  usable_join(before, after, scale, policy)
+}
+
+proof fn usable_join(first: [Study], second: [Study], scale: Scale, policy: ZeroCounts) {
+  claim identical(
+    usable(first + second, scale, policy),
+    usable(first, scale, policy) + usable(second, scale, policy),
+  )
+}
