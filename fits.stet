@@ -40,6 +40,8 @@ pub fn Interval.includes_no_effect(self) -> Bool { @low <= 0.0 <= @high }
 pub fn fit(effects: [Effect], options: Options) -> Fit {
   require not effects.is_empty()
 
+  claim result.study_count == effects.size and identical(result.options, options)
+  claim (result.heterogeneity is none) == (effects.size == 1)
   claim is_among(result.estimate, effects)
 
   centered = Centered(effects)
@@ -73,6 +75,8 @@ fn kept_among(mean: F64, effects: [Effect]) -> F64 {
 // Under random effects this is Higgins, Thompson and Spiegelhalter's interval, which is none for
 // fewer than three studies. A fixed effect assumes that the true effect doesn't vary at all.
 pub fn Fit.next_study(self, standard_error: PlannedError = 0.0) -> Interval? {
+  claim (result is none) == (@options.model is not :fixed and @study_count < 3)
+
   shape: Distribution = match @options.model {
     :fixed => :normal
     :random | :random_hartung_knapp => :student(try Degrees.of(@study_count - 2))
@@ -86,10 +90,20 @@ pub fn Fit.next_study(self, standard_error: PlannedError = 0.0) -> Interval? {
 // Returns the share of the total weight that each of this fit's effects has.
 pub fn shares(pooled: Fit, effects: [Effect]) -> List<F64> {
   claim result.size == effects.size
+  claim every index, effect in effects {
+    identical(result[index], share_of(effect, effects, pooled))
+  }
 
   tau_squared = modeled_variance(pooled.options.model, pooled.heterogeneity)
   weights = effects.map(effect => weighting.weight(effect, tau_squared))
+  prove identical(weights, effects.map(each => precision(each, pooled)))
   total = weights.sum()
+  prove identical(total, effects.map(each => precision(each, pooled)).sum())
+  prove every index, effect in effects { identical(weights[index], precision(effect, pooled)) }
+  prove every index, effect in effects {
+    identical(weights[index] / total, share_of(effect, effects, pooled))
+  }
+
   weights.map(weight => weight / total)
 }
 
@@ -125,4 +139,20 @@ pub fn interval_around(center: F64, error: F64, shape: Distribution, confidence:
 pub spec fn is_among(estimate: F64, effects: [Effect]) -> Bool {
   (any effect in effects { not (estimate < effect.value) })
     and any effect in effects { not (estimate > effect.value) }
+}
+
+// An effect's precision, over the total of all the effects' precisions.
+pub spec fn share_of(effect: Effect, effects: [Effect], pooled: Fit) -> F64 {
+  precision(effect, pooled) / effects.map(each => precision(each, pooled)).sum()
+}
+
+// Every model but the fixed one adds the reported variance between studies to the study's own.
+spec fn precision(effect: Effect, pooled: Fit) -> F64 {
+  between = if pooled.options.model is :fixed {
+    0.0
+  } else {
+    pooled.heterogeneity?.tau_squared else 0.0
+  }
+
+  1.0 / (effect.standard_error * effect.standard_error + between)
 }

@@ -159,10 +159,6 @@ pub fn pool(given: [Study], scale: Scale, options: Options = Options {}) -> Anal
   }
 
   claim if succeeds {
-    fits.is_among(result.pooled.estimate, result.weighted.map(study => study.effect))
-  }
-
-  claim if succeeds {
     every index, study in result.weighted {
       identical(
         study.without,
@@ -176,6 +172,20 @@ pub fn pool(given: [Study], scale: Scale, options: Options = Options {}) -> Anal
       study.is_decisive
         == (influence.shows_effect(study.without) != influence.shows_effect(result.pooled))
     }
+  }
+
+  // Each study has its own share of the weight, and the pooled effect isn't outside the estimates.
+  claim if succeeds {
+    every study in result.weighted {
+      identical(
+        study.weight,
+        fits.share_of(study.effect, result.weighted.map(each => each.effect), result.pooled),
+      )
+    }
+  }
+
+  claim if succeeds {
+    fits.is_among(result.pooled.estimate, result.weighted.map(study => study.effect))
   }
 
   // Each subgroup is listed once, and is the same model fitted to just its own weighted studies.

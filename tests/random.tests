@@ -28,6 +28,13 @@ test "the default is random effects by restricted maximum likelihood" {
   for i, study in analysis.weighted { expect study.weight.is_near(weights[i], 1e-10) }
 }
 
+test "Hartung and Knapp's interval leaves the weights as they are" {
+  options = Options { estimator: each(Estimator.all) }
+  plain = pool(five_labs(), grams(), options)
+  wide = pool(five_labs(), grams(), Options { ..options, model: :random_hartung_knapp })
+  expect wide.weighted.map(study => study.weight) == plain.weighted.map(study => study.weight)
+}
+
 test "DerSimonian and Laird's estimator" {
   analysis = pool(five_labs(), grams(), Options { estimator: :der_simonian_laird })
   expect heterogeneity(analysis).tau_squared.is_near(0.16409056861, 1e-10)
