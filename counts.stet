@@ -120,3 +120,17 @@ fn Cells.variance(self, measure: Measure) -> F64 {
     :risk_difference => @events * @others / total.powi(3)
   }
 }
+
+// The claims are written in terms of this definition, which the code doesn't use.
+
+spec fn Counts.has_fault(self, reason: Exclusion, scale: Scale) -> Bool {
+  arms = [@treated, @control]
+  is_ratio = scale is :log_odds_ratio | :log_risk_ratio
+  match reason {
+    :impossible_value => any arm in arms { arm.events < 0 or arm.events > arm.total }
+    :too_few_subjects => any arm in arms { arm.total < 1 }
+    :no_events => is_ratio and every arm in arms { arm.events == 0 }
+    :only_events => is_ratio and every arm in arms { arm.events == arm.total }
+    else => false
+  }
+}

@@ -73,3 +73,28 @@ fn Correlation.effect_on(self, scale: Scale) -> Effect fails Exclusion {
   if @coefficient.abs() == 1.0 { fail :perfect_correlation }
   Effect { value: @coefficient.atanh(), standard_error: 1.0 / F64(@pairs - 3).sqrt() }
 }
+
+// The claims are written in terms of these definitions, which the code doesn't use.
+
+spec fn Means.has_fault(self, reason: Exclusion) -> Bool {
+  groups = [@treated, @control]
+  match reason {
+    :not_finite => any group in groups {
+      not group.mean.is_finite() or not group.standard_deviation.is_finite()
+    }
+    :impossible_value => any group in groups { group.standard_deviation < 0.0 }
+    :too_few_subjects => any group in groups { group.size <= 1 }
+    :no_variation => every group in groups { group.standard_deviation == 0.0 }
+    else => false
+  }
+}
+
+spec fn Correlation.has_fault(self, reason: Exclusion) -> Bool {
+  match reason {
+    :not_finite => not @coefficient.is_finite()
+    :impossible_value => @coefficient < -1.0 or @coefficient > 1.0
+    :too_few_subjects => @pairs <= 3
+    :perfect_correlation => @coefficient == -1.0 or @coefficient == 1.0
+    else => false
+  }
+}

@@ -73,7 +73,25 @@ pub fn Evidence.effect_on(self, scale: Scale, zero_counts: ZeroCounts = :proport
   }
 
   claim if succeeds { (result.correction is not none) == @has_zero_count() }
-  claim if succeeds { result.is_in_range() }
+  claim if succeeds {
+    result.value.abs() <= 1e50 and 1e-50 <= result.standard_error <= 1e50
+  }
+
+  // A faulty study is never used, and a reason is never false. A raw summary can also be refused
+  // for the size of what it converts to.
+  claim if succeeds {
+    every reason: Exclusion { not @has_fault(reason, scale, zero_counts) }
+  }
+
+  claim if fails reason {
+    @has_fault(reason, scale, zero_counts)
+      or (self is not :estimate(_) and reason is :out_of_range | :error_not_positive)
+  }
+
+  // An estimate is used just as it was given.
+  claim if succeeds and self is :estimate(given) {
+    identical(result.value, given.value) and identical(result.standard_error, given.standard_error)
+  }
 
   effect = match self {
     :estimate(estimate) => estimate.effect_on(scale)
@@ -118,4 +136,26 @@ pub spec fn Evidence.has_zero_count(self) -> Bool {
       or counts.control.events == 0
       or counts.treated.total - counts.treated.events == 0
       or counts.control.total - counts.control.events == 0)
+}
+
+// Whether this reason is true of the evidence as it was given. Several may be.
+pub spec fn Evidence.has_fault(self, reason: Exclusion, scale: Scale, policy: ZeroCounts) -> Bool {
+  if reason is :incompatible_scale { return not @is_compatible(scale) }
+  if reason is :zero_count { return policy is :exclude and @has_zero_count() }
+  match self {
+    :estimate(estimate) => estimate.has_fault(reason)
+    :counts(counts) => counts.has_fault(reason, scale)
+    :means(means) => means.has_fault(reason)
+    :correlation(correlation) => correlation.has_fault(reason)
+  }
+}
+
+spec fn Estimate.has_fault(self, reason: Exclusion) -> Bool {
+  match reason {
+    :not_finite => not @value.is_finite() or not @standard_error.is_finite()
+    :error_not_positive => @standard_error <= 0.0
+    :impossible_value => @scale is :risk_difference and (@value < -1.0 or @value > 1.0)
+    :out_of_range => @value.abs() > 1e50 or @standard_error > 1e50 or @standard_error < 1e-50
+    else => false
+  }
 }

@@ -23,6 +23,33 @@ test "an estimate that can't be weighted says why" {
   expect estimate_on(:fisher_z, 1.0, 1e51) fails :out_of_range
 }
 
+test "an estimate is accepted right up to each limit, and no further" {
+  sign = each(1.0, -1.0)
+  expect estimate_on(:risk_difference, sign, 0.1).value == sign
+  expect estimate_on(:risk_difference, sign * 1.0.nextafter(2.0), 0.1) fails :impossible_value
+  expect estimate_on(:fisher_z, sign * 1e50, each(1e-50, 1e50)).value == sign * 1e50
+  expect estimate_on(:fisher_z, sign * 1e50.nextafter(1e51), 1.0) fails :out_of_range
+  expect estimate_on(:fisher_z, 1.0, 1e-50.nextafter(0.0)) fails :out_of_range
+}
+
+test "each way to make a study keeps its name and its unit" (name: Text, unit: Text) {
+  arm = Arm { events: 1, total: 2 }
+  (study, scale): (Study, Scale) = each(
+    (Study.estimate(name, :other(unit), 1.0, 1.0), :other(unit)),
+    (Study.counts(name, arm, arm), :log_odds_ratio),
+    (Study.means(name, unit, tutored, untutored), :mean_difference(unit)),
+    (Study.correlation(name, 0.5, 10), :fisher_z),
+  )
+
+  expect study.name == name and study.subgroup is none
+  expect study.evidence.effect_on(scale) succeeds
+  expect study.in_subgroup(unit) == Study { name, evidence: study.evidence, subgroup: unit }
+}
+
+test "no two reasons read the same" {
+  expect Set.of(Exclusion.all.map(reason => "{reason}")).size == Exclusion.all.size
+}
+
 // This is the worked example in chapter 4 of Borenstein et al., Introduction to Meta-Analysis.
 const tutored = Sample { mean: 103.0, standard_deviation: 5.5, size: 50 }
 const untutored = Sample { mean: 100.0, standard_deviation: 4.5, size: 50 }
@@ -47,8 +74,15 @@ test "groups of different sizes each count by their own size" {
   expect means_on(:standardized_mean_difference, small, large).is_about(-1.6, 0.963333)
 }
 
+test "either group can be the one with no variation" {
+  flat = Sample { ..tutored, standard_deviation: 0.0 }
+  expect means_on(:mean_difference("points"), flat, untutored).is_about(3.0, 0.405)
+  expect means_on(:mean_difference("points"), untutored, flat).is_about(-3.0, 0.405)
+}
+
 test "means that can't be weighted say why" {
   expect means_on(:mean_difference("%"), tutored, untutored) fails :incompatible_scale
+  expect means_on(:mean_difference("Points"), tutored, untutored) fails :incompatible_scale
   expect means_on(:log_odds_ratio, tutored, untutored) fails :incompatible_scale
 
   scale: Scale = each(:mean_difference("points"), :standardized_mean_difference)
@@ -68,12 +102,13 @@ fn correlation_on(scale: Scale, coefficient: F64, pairs: Int) -> Effect {
 test "a correlation becomes Fisher's z" {
   expect correlation_on(:fisher_z, 0.5, 100).is_about(0.549306, 0.010309)
   expect correlation_on(:fisher_z, -0.5, 4).is_about(-0.549306, 1.0)
+  expect correlation_on(:fisher_z, 0.999999, 5).is_about(7.254329, 0.5)
 }
 
 test "a correlation that can't be weighted says why" {
   expect correlation_on(:standardized_mean_difference, 0.5, 100) fails :incompatible_scale
   expect correlation_on(:fisher_z, F64.nan(), 100) fails :not_finite
-  expect correlation_on(:fisher_z, 1.01, 100) fails :impossible_value
-  expect correlation_on(:fisher_z, -1.0, 100) fails :perfect_correlation
+  expect correlation_on(:fisher_z, each(1.01, -1.01), 100) fails :impossible_value
+  expect correlation_on(:fisher_z, each(1.0, -1.0), 100) fails :perfect_correlation
   expect correlation_on(:fisher_z, 0.5, 3) fails :too_few_subjects
 }
