@@ -1,6 +1,7 @@
 import pooling { Added, Arm, Correction, Effect, Options, Scale, Study, ZeroCounts, pool }
 import ./helpers { heterogeneity }
 
+const nothing = Added { treated: 0.0, control: 0.0 }
 const halves = Added { treated: 0.5, control: 0.5 }
 
 fn trial(treated: (Int, Int), control: (Int, Int)) -> Study {
@@ -16,6 +17,8 @@ fn effect(study: Study, scale: Scale, zero_counts: ZeroCounts = :proportional) -
   analysis = pool([study], scale, Options { zero_counts }) catch e { fail e.excluded[0].reason }
   analysis.weighted[0].effect
 }
+
+fn each_count_scale() -> Scale { each(:log_odds_ratio, :log_risk_ratio, :risk_difference) }
 
 fn is_about(got: Effect, value: F64, variance: F64) -> Bool {
   got.value.is_near(value, 1e-6) and got.standard_error.powi(2).is_near(variance, 1e-6)
@@ -58,7 +61,6 @@ test "a small group with nothing but events doesn't pass for a precise one" {
 
 test "a zero changes only the standard error of a risk difference" {
   got = effect(trial((0, 9), (0, 19)), :risk_difference, each(:half, :proportional))
-  nothing = Added { treated: 0.0, control: 0.0 }
   expect is_about(got, 0.0, 0.05 * 0.95 / 10.0 + 0.025 * 0.975 / 20.0)
   expect got.correction == Correction { for_estimate: nothing, for_standard_error: halves }
 }
@@ -70,13 +72,13 @@ test "counts that can't be weighted say why" {
   expect effect(trial((9, 9), (5, 5)), ratio) fails :only_events
   expect effect(trial((0, 9), (2, 9)), ratio, :exclude) fails :zero_count
   expect effect(trial((10, 9), (2, 9)), ratio) fails :impossible_value
-  expect effect(trial((1, 9), (Int.min_value(), 9)), ratio) fails :impossible_value
+  expect effect(trial((1, 9), (each(-1, Int.min_value()), 9)), ratio) fails :impossible_value
   expect effect(trial((1, 9), (0, 0)), ratio) fails :too_few_subjects
 }
 
 test "the largest counts still give an effect" {
   most = Int.max_value()
-  scale: Scale = each(:log_odds_ratio, :log_risk_ratio, :risk_difference)
+  scale = each_count_scale()
   expect effect(trial((most, most), (each(0, 1), each(2, most))), scale).value > 0.0
 }
 
@@ -84,8 +86,70 @@ test "the default correction never turns an effect around" (a: u8, b: u8, c: u16
   ahead = Int(a) * Int(d) - Int(b) * Int(c)
   if ahead == 0 { return }
   study = trial((a, Int(a) + b), (c, Int(c) + d))
-  scale: Scale = each(:log_odds_ratio, :log_risk_ratio, :risk_difference)
+  scale = each_count_scale()
   expect (effect(study, scale).value > 0.0) == (ahead > 0)
+}
+
+// A table's events and non-events, for the treated group and then for the control group.
+data Table { a: Int, b: Int, c: Int, d: Int }
+
+// Returns the effect and its variance as a textbook writes them, with this much added to the table.
+fn textbook(counts: Table, added: Added, scale: Scale) -> (F64, F64) {
+  (a, b) = (F64(counts.a) + added.treated, F64(counts.b) + added.treated)
+  (c, d) = (F64(counts.c) + added.control, F64(counts.d) + added.control)
+  (n, m) = (a + b, c + d)
+  match scale {
+    :log_odds_ratio => ((a * d / (b * c)).ln(), 1.0 / a + 1.0 / b + 1.0 / c + 1.0 / d)
+    :log_risk_ratio => ((a * m / (c * n)).ln(), 1.0 / a - 1.0 / n + 1.0 / c - 1.0 / m)
+    else => (a / n - c / m, a * b / n.powi(3) + c * d / m.powi(3))
+  }
+}
+
+fn expect_recorded_correction(counts: Table, scale: Scale, policy: ZeroCounts) {
+  Table { a, b, c, d } = counts
+  study = trial((a, a + b), (c, c + d))
+  has_zero = [a, b, c, d].has(0)
+  is_ratio = scale is not :risk_difference
+  if a + b == 0
+      or c + d == 0
+      or (is_ratio and (a + c == 0 or b + d == 0))
+      or (has_zero and policy is :exclude) {
+    expect effect(study, scale, policy) fails _
+    return
+  }
+
+  // The record alone is enough to work the effect out again.
+  got = effect(study, scale, policy)
+  for_estimate = got.correction?.for_estimate else nothing
+  for_error = got.correction?.for_standard_error else nothing
+  variance = textbook(counts, for_error, scale).1
+  expect got.value.is_near(textbook(counts, for_estimate, scale).0, 1e-12)
+  expect got.standard_error.powi(2).is_near(variance, 1e-9 * variance)
+  expect (got.correction is not none) == has_zero
+  if not has_zero { return }
+
+  // And its amounts are those that the option promises.
+  subjects = F64(a + b + c + d)
+  shares = Added { treated: F64(a + b) / subjects, control: F64(c + d) / subjects }
+  if is_ratio and policy is :proportional {
+    expect for_estimate == shares and (for_error == shares or for_error == halves)
+    expect got.standard_error >= effect(study, scale, :half).standard_error
+    expect variance >= textbook(counts, shares, scale).1 * (1.0 - 1e-9)
+  } else {
+    expect for_estimate == if is_ratio { halves } else { nothing }
+    expect for_error == halves
+  }
+}
+
+fn each_count() -> Int { each(0, 1, 3, 500) }
+
+test "wherever the zeros are, the correction on record is the one that was made" {
+  counts = Table { a: each_count(), b: each_count(), c: each_count(), d: each_count() }
+  expect_recorded_correction(counts, each_count_scale(), each(ZeroCounts.all))
+}
+
+test "any counts agree with their record" (a: u8, b: u16, c: u16, d: u8, policy: ZeroCounts) {
+  expect_recorded_correction(Table { a, b, c, d }, each_count_scale(), policy)
 }
 
 // These are the trials of Colditz et al. (1994), and the results that R's metafor is known for.
