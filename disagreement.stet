@@ -3,9 +3,16 @@ import ./numerics/distributions { Degrees, chi_squared_p }
 import ./numerics/search
 import ./weighting { Centered }
 
-// Each step of the search for the likelihood's peaks multiplies the smallest total variance by
-// this.
-const scan_growth = 1.5
+// Each step of the search for the likelihood's peaks multiplies a total variance by at most 1.5.
+const scan_step = 0.4
+
+// That leaves steps of 0.16%. A peak so close to a dip is hardly more likely than the dip is.
+const max_halvings = 8
+
+// The most that a probe's rise can bend, as its second derivative by position. Its two sums are
+// of terms a / (b + exp(position))^n, with no a or b negative, for n of 2 and of 1. The logarithm
+// of such a sum bends by between -n / 4 and n * n / 4, so the difference is within 1 + 1 / 4.
+const max_bend = 1.25
 
 // A way to estimate the variance between studies. `reml` is restricted maximum likelihood.
 pub type Estimator = reml | der_simonian_laird | paule_mandel
@@ -50,24 +57,69 @@ fn paule_mandel(effects: Centered, degrees: F64) -> F64 {
 // The likelihood can have several peaks when precisions differ widely, and climbing from a guess
 // may stop at a lower one or never settle. So this scans the whole range, and compares the peaks.
 fn reml(effects: Centered) -> F64 {
-  smallest = effects.points.map(point => point.variance).min() else panic("there's a study")
-  span = (ceiling(effects) / smallest).log1p() / scan_growth.ln()
+  unit = scan_unit(effects)
+  span = (ceiling(effects) / unit).log1p() / scan_step
   steps = span.ceil().to_int() else panic("effects that are in range have a finite span")
 
-  var previous = 0.0, was_rising = likelihood_rises(effects, 0.0)
-  var peaks: List<F64> = if was_rising { [] } else { [0.0] }
+  var previous = probe(effects, unit, 0.0)
+  var peaks: List<F64> = if previous.is_rising() { [] } else { [0.0] }
   for step in 1..=steps {
-    next = smallest * (scan_growth.powi(step) - 1.0)
-    is_rising = likelihood_rises(effects, next)
-    if was_rising and not is_rising {
-      peaks.push(search.crossing(previous, next, at => not likelihood_rises(effects, at)))
-    }
-
+    next = probe(effects, unit, F64(step) * scan_step)
+    peaks.append(peaks_between(effects, unit, previous, next, max_halvings))
     previous = next
-    was_rising = is_rising
   }
 
   peaks.min_by(peak => deviance(effects, peak)) else panic("the likelihood falls at the ceiling")
+}
+
+// A point of the scan. Its position is ln(1 + tau_squared / unit), and its rise is positive where
+// the likelihood rises.
+type Probe { position: F64, tau_squared: F64, rise: F64 }
+
+fn Probe.is_rising(self) -> Bool { @rise > 0.0 }
+
+fn probe(effects: Centered, unit: F64, position: F64) -> Probe {
+  tau_squared = unit * position.expm1()
+  sums = effects.sums(tau_squared)
+  Probe { position, tau_squared, rise: (sums.q_decline / sums.spare_weight).ln() }
+}
+
+// The likelihood is that of independent contrasts between the studies, and `max_bend` needs a unit
+// that's no larger than any contrast's variance. Both of these are, and the larger saves steps.
+fn scan_unit(effects: Centered) -> F64 {
+  smallest = effects.points.map(point => point.variance).min() else panic("there's a study")
+  max(smallest, 1.0 / effects.sums(0.0).spare_weight)
+}
+
+// A dip and a peak can both lie within one step, so a step is halved until that's ruled out.
+fn peaks_between(
+  effects: Centered,
+  unit: F64,
+  low: Probe,
+  high: Probe,
+  halvings: Size,
+) -> List<F64> {
+  decreases halvings
+
+  if halvings > 0 and not turns_at_most_once(low, high) {
+    middle = probe(effects, unit, (low.position + high.position) / 2.0)
+
+    // allow(deep-input): it goes no deeper than max_halvings.
+    return peaks_between(effects, unit, low, middle, halvings - 1)
+      + peaks_between(effects, unit, middle, high, halvings - 1)
+  }
+
+  if high.is_rising() or not low.is_rising() { return [] }
+  [search.crossing(low.tau_squared, high.tau_squared, at => not likelihood_rises(effects, at))]
+}
+
+// Whether the rise would have to bend more than it can to cross 0 twice between these points.
+fn turns_at_most_once(low: Probe, high: Probe) -> Bool {
+  bend = max_bend * (high.position - low.position).powi(2)
+  is_monotonic = (high.rise - low.rise).abs() > bend / 2.0
+  stays_clear =
+    low.is_rising() == high.is_rising() and min(low.rise.abs(), high.rise.abs()) > bend / 8.0
+  is_monotonic or stays_clear
 }
 
 fn likelihood_rises(effects: Centered, tau_squared: F64) -> Bool {

@@ -77,6 +77,12 @@ test "a study with nearly all the weight doesn't turn rounding into disagreement
   expect heterogeneity(analysis).tau_squared.is_near(12.0, 1e-12)
 }
 
+// The likelihood's slope is all but 0 here for every variance from 1e-100 to 1e-16.
+test "a likelihood that's flat for a long way still gives its peak" {
+  analysis = pool(in_grams([(0.0, 1e-50), (1.0, 1.0)]), grams())
+  expect heterogeneity(analysis).tau_squared.is_near(0.0, 1e-12)
+}
+
 test "the unit of measurement doesn't change the answer" {
   options = Options { estimator: each(Estimator.all) }
   factor = each(1e-40, -1.0, 1e40)

@@ -1,4 +1,4 @@
-import pooling { Estimator, Options, pool }
+import pooling { Estimator, Options, Study, pool }
 import ./helpers { Drawn, five_labs, from_drawn, grams, heterogeneity, in_grams, spans }
 
 fn tau_squared(results: [(F64, F64)], estimator: Estimator) -> F64 {
@@ -77,14 +77,29 @@ fn likelihood(effects: [pooling.Effect], between: F64) -> F64 {
   (weights.sum(weight => weight.ln()) - weights.sum().ln() - squares.sum()) / 2.0
 }
 
-test "no other variance is more likely than the one that's found" (drawn: List<Drawn>) {
-  if drawn.size < 2 { return }
-  analysis = pool(from_drawn(drawn), grams())
+fn expect_most_likely(given: [Study]) {
+  analysis = pool(given, grams())
   effects = analysis.weighted.map(study => study.effect)
   best = likelihood(effects, heterogeneity(analysis).tau_squared)
   for step in 0..200 {
     expect likelihood(effects, 1e-4 * (1.1.powi(step) - 1.0)) <= best + 1e-9
   }
+}
+
+test "no other variance is more likely than the one that's found" (drawn: List<Drawn>) {
+  if drawn.size < 2 { return }
+  expect_most_likely(from_drawn(drawn))
+}
+
+test "a peak just past a dip in the likelihood isn't stepped over" {
+  // The likelihood falls from 0, turns at 0.029, and has a slightly higher peak at 0.125.
+  expect tau_squared([(0.0, 0.52), (0.0, 0.52), (2.067, 1.0)], :reml).is_near(0.1249643477, 1e-9)
+}
+
+test "the highest peak is found all along the line where a second one appears" {
+  (count, error, start) = each((2, 0.52, 2.05), (3, 0.57, 2.57), (3, 0.58, 2.55), (4, 0.62, 2.91))
+  outlier = start + F64(each(0..80)) * 0.0005
+  expect_most_likely(in_grams(List.filled(count, (0.0, error)) + [(outlier, 1.0)]))
 }
 
 test "Hartung and Knapp's interval" {
