@@ -54,3 +54,9 @@ test "the tail of chi-squared" {
   expect agrees(chi_squared_p(1000.0, 1), 1.7958327848007e-219)
   expect chi_squared_p(1e200, 7) == 0.0
 }
+
+test "rounding never carries the tail of chi-squared past 1" {
+  for degrees in 1..=200 {
+    for statistic in [1e-9, 0.1, 3.0, 20.0] { expect chi_squared_p(statistic, degrees) <= 1.0 }
+  }
+}

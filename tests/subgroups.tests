@@ -36,6 +36,7 @@ test "subgroups are named letter for letter, and listed in order of appearance" 
   expect analysis.subgroups.map(group => (group.name, Int(group.pooled.study_count)))
     == [("ab", 1), ("a", 2), ("A", 1), ("a ", 1)]
   expect analysis.difference("A", "ab") is some(found) and found.estimate.is_near(0.25, 1e-12)
+  expect analysis.difference("a", "ab") is some(other) and other.estimate != 0.0
   expect analysis.difference("b", "a") is none
 }
 
