@@ -80,6 +80,36 @@ test "either group can be the one with no variation" {
   expect means_on(:mean_difference("points"), untutored, flat).is_about(-3.0, 0.405)
 }
 
+// A generated group of an everyday size.
+data Group { tenths: i16, spread_step: u8, extra_subjects: u16 }
+
+fn Group.sample(self) -> Sample {
+  Sample {
+    mean: F64(@tenths) / 10.0,
+    standard_deviation: F64(Int(@spread_step) + 1) / 4.0,
+    size: Int(@extra_subjects) + 2,
+  }
+}
+
+fn Effect.agrees_with(self, value: F64, variance: F64) -> Bool {
+  @value.is_near(value, 1e-10 * value.abs())
+    and @standard_error.powi(2).is_near(variance, 1e-10 * variance)
+}
+
+test "any ordinary means agree with the textbook" (first: Group, second: Group) {
+  (treated, control) = (first.sample(), second.sample())
+  (n, m) = (F64(treated.size), F64(control.size))
+  (s, t) = (treated.standard_deviation, control.standard_deviation)
+  difference = treated.mean - control.mean
+  expect means_on(:mean_difference("points"), treated, control)
+    .agrees_with(difference, s * s / n + t * t / m)
+
+  within = (((n - 1.0) * s * s + (m - 1.0) * t * t) / (n + m - 2.0)).sqrt()
+  g = difference / within * (1.0 - 3.0 / (4.0 * (n + m) - 9.0))
+  expect means_on(:standardized_mean_difference, treated, control)
+    .agrees_with(g, (n + m) / (n * m) + g * g / (2.0 * (n + m)))
+}
+
 test "means that can't be weighted say why" {
   expect means_on(:mean_difference("%"), tutored, untutored) fails :incompatible_scale
   expect means_on(:mean_difference("Points"), tutored, untutored) fails :incompatible_scale
@@ -103,6 +133,13 @@ test "a correlation becomes Fisher's z" {
   expect correlation_on(:fisher_z, 0.5, 100).is_about(0.549306, 0.010309)
   expect correlation_on(:fisher_z, -0.5, 4).is_about(-0.549306, 1.0)
   expect correlation_on(:fisher_z, 0.999999, 5).is_about(7.254329, 0.5)
+}
+
+test "any ordinary correlation agrees with the textbook" (step: i8, extra_pairs: u32) {
+  r = F64(step) / 129.0
+  pairs = Int(extra_pairs) + 4
+  expect correlation_on(:fisher_z, r, pairs)
+    .agrees_with(((1.0 + r) / (1.0 - r)).ln() / 2.0, 1.0 / (F64(pairs) - 3.0))
 }
 
 test "a correlation that can't be weighted says why" {
