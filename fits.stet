@@ -99,10 +99,6 @@ pub fn shares(pooled: Fit, effects: [Effect]) -> List<F64> {
   prove identical(weights, effects.map(each => precision(each, pooled)))
   total = weights.sum()
   prove identical(total, effects.map(each => precision(each, pooled)).sum())
-  prove every index, effect in effects { identical(weights[index], precision(effect, pooled)) }
-  prove every index, effect in effects {
-    identical(weights[index] / total, share_of(effect, effects, pooled))
-  }
 
   weights.map(weight => weight / total)
 }

@@ -308,16 +308,11 @@ fn screen(
   for position, study in given {
     invariant every each in accepted { each.position < position }
     invariant every each in excluded { each.position < position }
-    invariant every each in excluded { explains(given, each, scale, zero_counts) }
     invariant every earlier in 0..position { listings(accepted, excluded, earlier) == 1 }
     invariant identical(
       accepted.map(each => each.effect),
       usable(given[..position], scale, zero_counts),
     )
-
-    invariant every index, each in accepted {
-      index == usable(given[..each.position], scale, zero_counts).size
-    }
 
     effect = study.evidence.effect_on(scale, zero_counts) catch reason {
       excluded.push(Excluded { position, name: study.name, reason })

@@ -58,6 +58,7 @@ spec fn leaves_out(given: [Study], position: Size, rest: [Study]) -> Bool {
   position < given.size and identical(rest, given[..position] + given[position + 1..])
 }
 
+// Splits the usable effects at a study, with that study and without it.
 proof fn usable_around(given: [Study], position: Size, scale: Scale, policy: ZeroCounts) {
   require position < given.size
 
@@ -73,6 +74,7 @@ proof fn usable_around(given: [Study], position: Size, scale: Scale, policy: Zer
     usable(before, scale, policy) + usable(after, scale, policy),
   )
 
+  // Each study converts by itself, so the list can be cut on either side of this one, and rejoined.
   usable_join(given[..position + 1], after, scale, policy)
   usable_join(before, [given[position]], scale, policy)
   usable_join(before, after, scale, policy)
