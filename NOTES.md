@@ -16,11 +16,13 @@
 
 ## Other rules
 - Names are only labels. Two studies with the same name are both weighted, and are told apart by position.
+- Weighted and excluded studies are listed in the order that they were given, and subgroups in the order of their first weighted study.
+- A study with several faults gets one reason. If it's on an incompatible scale, that's the one.
 - If the restricted likelihood has several peaks, the highest is used, so a program that climbs from a guess may report another.
 - Hartung and Knapp's interval needs two studies. For one, whether alone, left over or in a subgroup, the interval is that study's own.
 - Hedges' g uses the factor 1 - 3 / (4 df - 1), and the variance 1/n1 + 1/n2 + g² / (2 (n1 + n2)).
 - A study needs at least two subjects in each group for means, and four pairs for a correlation. A correlation of exactly 1 or -1 is excluded.
-- A study in which nobody had the event, or everybody did, is excluded from a ratio, but counts toward a risk difference.
+- A study in which nobody had the event, or everybody did, is excluded from a ratio, but counts toward a risk difference, unless `zero_counts` is `:exclude`.
 - A risk difference is never corrected itself. With a zero count, only its standard error is, by adding 0.5.
 - A study with no subgroup counts toward the pooled effect, but not toward any comparison. Subgroups' names are compared letter for letter.
 - Each subgroup has its own variance between studies, which is 0 for a subgroup of one. Comparisons use the subgroups' standard errors with the normal and chi-squared distributions, under every model.

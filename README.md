@@ -69,16 +69,28 @@ To match programs that always add 0.5, choose `:half`. It differs from the defau
 The model is fitted again without each study, so the time grows with the square of their count. With the defaults, 1,000 studies took 0.2 seconds, and 10,000 took 22.
 
 ## What's proved
-For every call of `pool` that returns:
-- Every study is either weighted or excluded, exactly once. An excluded one has the reason that its own conversion gave, and one usable study is enough for a result.
-- A study is weighted only on a scale and in a unit that it's compatible with, and only the weighted studies go into the pooled effect.
-- A weighted study has a correction on record exactly when it has a count of zero.
-- The result without a study is the same model, fitted to all the other weighted studies.
-- A study is marked decisive exactly when leaving it out changes whether the interval includes no effect. With no study left, no effect counts as included.
+For every call of `pool` that returns or fails:
+- Every study is either weighted or excluded, exactly once, with its own name and in the order given. A weighted one keeps its own subgroup, and the analysis has the scale that was asked for.
+- `pool` fails exactly when no study is usable, and the failure gives each study its own reason.
+- A study is weighted only on a scale and in a unit that it's compatible with, and an estimate is used just as it was given. An excluded study has no say in the pooled result.
+- A study that has one of the faults in `Exclusion`, such as more events than subjects, is never weighted, and the reason given for a study is true of it. The proof lets counts, means and correlations also be refused as out of range, or for a standard error of zero. That ordinary ones aren't is only tested.
+- A weighted study has a correction on record exactly when it has a count of zero, and under `:exclude` no such study is weighted. That the recorded amounts are the ones that were added is only tested.
+- A study's weight is its share of the total precision, counting the reported variance between studies under both random models and not under `:fixed`. That the pooled effect is the mean by those weights is only tested.
+- The pooled effect is never below the smallest estimate or above the largest, because it's clamped to them. That it's never NaN, and that the clamp only undoes rounding, are only tested.
+- The result without a study is what `pool` gives for the other studies, and is none if that call fails.
+- A study is marked decisive exactly when leaving it out changes whether the interval includes no effect. With no study left, no effect counts as included. `decisive()` lists all of those studies, and no others.
+- Each subgroup that has a weighted study is listed once, and is fitted to just those studies, with the analysis's options. The test between subgroups is there exactly when there are two or more.
 
-`pool` is also proved never to loop forever.
+`difference(a, b)` answers exactly when those name two different subgroups, and its estimate is a's less b's. `next_study` is none exactly when a random model has fewer than three studies. `pool` never loops forever.
+
+The proofs say which studies and options go into each fit, but not that a fit's arithmetic is right, or that it never panics.
 
 ## What's only tested
-All of the arithmetic is only tested: conversions, the sizes of corrections, weights, intervals, p-values, the range for the next study and everything about subgroups. The tests compare it with values worked out in high precision, and with the well-known results for the BCG vaccine trials. Generated studies, from 1e-52 to 1e52 and with invalid numbers, test that `pool` doesn't panic, that the pooled effect lies among the estimates, and that the weights add up to 1.
+The arithmetic is only tested: conversions, the sizes of corrections, the variance between studies, the pooled effect, intervals, p-values, the range for the next study and the comparisons of subgroups. So are the order of the subgroups, and that `Study.estimate` and its like keep what they're given.
+- tests/textbook.tests checks the numbers of an analysis against separately written formulas, for generated studies under every model and estimator, at confidences from 1% to 99.9%. tests/counts.tests and studies.tests do the same for conversions, and work each corrected effect out again from its record.
+- Other tests compare with values worked out in high precision, and with the well-known results for the BCG vaccine trials.
+- Generated studies, from 1e-52 to 1e52 and with invalid numbers, test that `pool` doesn't panic, and that the weights add up to 1 and give the pooled effect.
+- That `:reml` finds the likelihood's highest peak is tested against a grid of variances. Its search rests on a bound that's argued in disagreement.stet and isn't proved, and it can't see a peak that's within 0.16% of a dip, in total variance.
 
-The searches for a variance and for a t probability check at run time that they found an answer, and panic if they didn't. No input is known to cause that.
+## What's checked at run time
+A confidence that isn't between 0 and 1 is a panic, and so is a negative or NaN standard error for `next_study`. The searches for a variance and for a t probability check that they found an answer, and panic if they didn't. No input is known to cause that.
