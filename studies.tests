@@ -125,6 +125,11 @@ test "means that can't be weighted say why" {
   expect means_on(scale, Sample { ..tutored, mean: 1e308 }, untutored) fails :out_of_range
 }
 
+test "a spread that's tiny, but isn't zero, is out of range" {
+  narrow = Sample { mean: 1.0, standard_deviation: each(1e-60, 5e-324), size: 9 }
+  expect means_on(:mean_difference("points"), narrow, narrow) fails :out_of_range
+}
+
 fn correlation_on(scale: Scale, coefficient: F64, pairs: Int) -> Effect {
   Study.correlation("a", coefficient, pairs).evidence.effect_on(scale)
 }
