@@ -84,8 +84,7 @@ pub fn Evidence.effect_on(self, scale: Scale, zero_counts: ZeroCounts = :proport
   }
 
   claim if fails reason {
-    @has_fault(reason, scale, zero_counts)
-      or (self is not :estimate(_) and reason is :out_of_range | :error_not_positive)
+    @has_fault(reason, scale, zero_counts) or (self is not :estimate(_) and reason is :out_of_range)
   }
 
   // An estimate is used just as it was given.
