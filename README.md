@@ -73,7 +73,7 @@ For every call of `pool` that returns or fails:
 - Every study is either weighted or excluded, exactly once, with its own name and in the order given. A weighted one keeps its own subgroup, and the analysis has the scale that was asked for.
 - `pool` fails exactly when no study is usable, and the failure gives each study its own reason.
 - A study is weighted only on a scale and in a unit that it's compatible with, and an estimate is used just as it was given. An excluded study has no say in the pooled result.
-- A study that has one of the faults in `Exclusion`, such as more events than subjects, is never weighted, and the reason given for a study is true of it. The proof lets counts, means and correlations also be refused as out of range, or for a standard error of zero. That ordinary ones aren't is only tested.
+- A study that has one of the faults in `Exclusion`, such as more events than subjects, is never weighted, and the reason given for a study is true of it. The proof lets counts, means and correlations also be refused as out of range. That ordinary ones aren't is only tested.
 - A weighted study has a correction on record exactly when it has a count of zero, and under `:exclude` no such study is weighted. That the recorded amounts are the ones that were added is only tested.
 - A study's weight is its share of the total precision, counting the reported variance between studies under both random models and not under `:fixed`. That the pooled effect is the mean by those weights is only tested.
 - The pooled effect is never below the smallest estimate or above the largest, because it's clamped to them. That it's never NaN, and that the clamp only undoes rounding, are only tested.

@@ -99,7 +99,6 @@ pub fn Evidence.effect_on(self, scale: Scale, zero_counts: ZeroCounts = :proport
     :correlation(correlation) => correlation.effect_on(scale)
   }
 
-  if effect.standard_error <= 0.0 { fail :error_not_positive }
   if not effect.is_in_range() { fail :out_of_range }
   effect
 }
@@ -114,6 +113,7 @@ fn Estimate.effect_on(self, scale: Scale) -> Effect fails Exclusion {
 
   // This is usually a percentage, which would swamp the studies that gave a fraction.
   if scale is :risk_difference and @value.abs() > 1.0 { fail :impossible_value }
+  if @standard_error <= 0.0 { fail :error_not_positive }
   Effect { value: @value, standard_error: @standard_error }
 }
 
