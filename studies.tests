@@ -80,6 +80,18 @@ test "either group can be the one with no variation" {
   expect means_on(:mean_difference("points"), untutored, flat).is_about(-3.0, 0.405)
 }
 
+test "a standardized difference is right among the smallest floats" {
+  base = Sample { mean: 0.0, standard_deviation: 1e-323, size: 10 }
+  ahead = Sample { ..base, mean: 1e-323 }
+  expect means_on(:standardized_mean_difference, ahead, base).is_about(0.957746, 0.222932)
+}
+
+test "a small group with the smallest spread still gives a standardized difference" {
+  small = Sample { mean: 0.0, standard_deviation: 5e-324, size: 2 }
+  flat = Sample { mean: 0.0, standard_deviation: 0.0, size: 100 }
+  expect means_on(:standardized_mean_difference, small, flat).is_about(0.0, 0.51)
+}
+
 // A generated group of an everyday size.
 data Group { tenths: i16, spread_step: u8, extra_subjects: u16 }
 
