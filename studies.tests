@@ -122,6 +122,26 @@ test "any ordinary means agree with the textbook" (first: Group, second: Group) 
     .agrees_with(g, (n + m) / (n * m) + g * g / (2.0 * (n + m)))
 }
 
+// Whole numbers times one of these powers of two are exact, from the smallest float up.
+type Power = Int where -1074 <= it <= 1000
+
+fn Group.in_unit(self, power: Power) -> Sample {
+  Sample {
+    mean: F64(@tenths).ldexp(power),
+    standard_deviation: F64(@spread_step).ldexp(power),
+    size: Int(@extra_subjects) + 2,
+  }
+}
+
+test "no unit changes a standardized difference" (first: Group, second: Group, drawn: Power) {
+  if first.spread_step == 0 and second.spread_step == 0 { return }
+  plain = means_on(:standardized_mean_difference, first.in_unit(0), second.in_unit(0))
+  for power in [-1074, drawn, 1000] {
+    expect means_on(:standardized_mean_difference, first.in_unit(power), second.in_unit(power))
+      .agrees_with(plain.value, plain.standard_error.powi(2))
+  }
+}
+
 test "means that can't be weighted say why" {
   expect means_on(:mean_difference("%"), tutored, untutored) fails :incompatible_scale
   expect means_on(:mean_difference("Points"), tutored, untutored) fails :incompatible_scale
