@@ -55,9 +55,12 @@ fn Means.hedges_g(self) -> Effect {
   treated_size = F64(@treated.size)
   control_size = F64(@control.size)
   degrees = treated_size + control_size - 2.0
-  treated_part = @treated.standard_deviation * ((treated_size - 1.0) / degrees).sqrt()
-  control_part = @control.standard_deviation * ((control_size - 1.0) / degrees).sqrt()
-  cohens_d = (@treated.mean - @control.mean) / treated_part.hypot(control_part)
+
+  // Everything is measured in the larger spread, so that a tiny unit doesn't round the parts away.
+  spread = max(@treated.standard_deviation, @control.standard_deviation)
+  treated_part = @treated.standard_deviation / spread * ((treated_size - 1.0) / degrees).sqrt()
+  control_part = @control.standard_deviation / spread * ((control_size - 1.0) / degrees).sqrt()
+  cohens_d = (@treated.mean - @control.mean) / spread / treated_part.hypot(control_part)
 
   // Small samples overstate the difference, and this is Hedges' factor to undo that.
   g = cohens_d * (1.0 - 3.0 / (4.0 * degrees - 1.0))
