@@ -18,6 +18,12 @@ test "the interval has the confidence that was asked for" {
   expect pooled.p_value.is_near(0.045500264, 1e-9)
 }
 
+test "a tiny confidence gives an interval that's narrow, and not one of no width" {
+  pooled = pool(in_grams([(1e-18, 1.0)]), grams(), Options { ..fixed, confidence: 1e-17 }).pooled
+  expect pooled.interval.high.is_near(1e-18 + 1.2533141373e-17, 1e-26)
+  expect pooled.interval.includes_no_effect()
+}
+
 test "an interval that only touches no effect includes it" {
   expect Interval { low: 0.0, high: 1.0 }.includes_no_effect()
   expect Interval { low: -1.0, high: -0.0 }.includes_no_effect()
