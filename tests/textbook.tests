@@ -3,9 +3,10 @@
 // does.
 import math { pi }
 import pooling { Analysis, Effect, Estimator, Fit, Interval, Model, Options, QTest, Study, pool }
-import ./helpers { Drawn, five_labs, from_drawn, grams }
+import ./helpers { Drawn, five_labs, from_drawn, grams, in_grams }
 
 type Percent = Int where 1 <= it <= 99
+type Places = Int where 2 <= it <= 300
 type Several = List<Drawn> where 1 <= it.size <= 12
 
 fn agrees(got: F64, expected: F64) -> Bool { got.is_near(expected, 1e-9 * (1.0 + expected.abs())) }
@@ -177,6 +178,21 @@ test "one to five labs agree with the textbook, under every option" {
 
 test "any studies agree with the textbook" (drawn: Several, options: Options, percent: Percent) {
   expect_textbook(from_drawn(drawn), Options { ..options, confidence: F64(percent) / 100.0 })
+}
+
+// Every estimate is 0, so that even the narrowest interval keeps its digits.
+test "an interval covers its confidence, however small" (percent: Percent, places: Places) {
+  confidence = F64.from_decimal(percent, -places)
+  count = each(3, 4, 12)
+  given = in_grams(List.filled(count, (0.0, 1.0)))
+  model = each(Model.all)
+  pooled = pool(given, grams(), Options { model, confidence }).pooled
+  next = pooled.next_study() else panic("there are enough studies")
+  own_degrees: Int? = if model is :random_hartung_knapp { count - 1 } else { none }
+  next_degrees: Int? = if model is :fixed { none } else { count - 2 }
+  for (interval, degrees) in [(pooled.interval, own_degrees), (next, next_degrees)] {
+    expect agrees(coverage(interval.high / pooled.standard_error, degrees) / confidence, 1.0)
+  }
 }
 
 // Generated lists are short, so they would miss a slip that needs many studies.
