@@ -12,17 +12,26 @@ const beyond_any_critical_value = 1e17
 // The continued fraction settles in under 100 steps for any count of studies that fits in memory.
 const max_fraction_steps = 10_000
 
+// The shares of a distribution that lie within some distance of 0, and beyond it. They add up to 1,
+// but both are kept, since a tiny one can't be found by subtracting the other.
+type Split { inside: F64, outside: F64 }
+
 // Returns the chance of a value at least this far from 0, in either direction.
-pub fn Distribution.two_sided_p(self, statistic: F64) -> F64 {
-  match self {
-    :normal => (statistic.abs() / 2.0.sqrt()).erfc()
-    :student(degrees) => student_two_sided_p(statistic, F64(degrees))
-  }
-}
+pub fn Distribution.two_sided_p(self, statistic: F64) -> F64 { @split_at(statistic.abs()).outside }
 
 // Returns the distance from 0 within which this share of the distribution lies.
 pub fn Distribution.critical_value(self, confidence: F64) -> F64 {
-  search.crossing(0.0, beyond_any_critical_value, x => @two_sided_p(x) <= 1.0 - confidence)
+  search.crossing(0.0, beyond_any_critical_value, distance => {
+    split = @split_at(distance)
+    if confidence < 0.5 { split.inside >= confidence } else { split.outside <= 1.0 - confidence }
+  })
+}
+
+fn Distribution.split_at(self, distance: F64) -> Split {
+  match self {
+    :normal => normal_split(distance)
+    :student(degrees) => student_split(distance, F64(degrees))
+  }
 }
 
 // Returns the chance of a value at least this large. For whole degrees of freedom that's a finite
@@ -42,21 +51,29 @@ pub fn chi_squared_p(statistic: F64, degrees: Degrees) -> F64 {
   min(tail, 1.0)  // Rounding can carry the sum just past 1.
 }
 
-// This is the regularized incomplete beta function I(x; degrees / 2, 1 / 2).
-fn student_two_sided_p(statistic: F64, degrees: F64) -> F64 {
-  square = statistic * statistic
+fn normal_split(distance: F64) -> Split {
+  x = distance / 2.0.sqrt()
+  Split { inside: x.erf(), outside: x.erfc() }
+}
+
+// The share outside is the regularized incomplete beta function I(x; degrees / 2, 1 / 2).
+fn student_split(distance: F64, degrees: F64) -> Split {
+  square = distance * distance
   x = degrees / (degrees + square)
-  rest = square / (degrees + square)  // This is 1 - x, without the cancellation.
+  rest = square / (degrees + square)                   // This is 1 - x, without the cancellation.
+  root_of_rest = distance / (degrees + square).sqrt()  // This survives if the square underflows.
   a = degrees / 2.0
   b = 0.5
   ln_beta = a.ln_gamma() + b.ln_gamma() - (a + b).ln_gamma()
-  front = (b * rest.ln() - a * (square / degrees).log1p() - ln_beta).exp()
+  front = root_of_rest * (-a * (square / degrees).log1p() - ln_beta).exp()
 
   // The fraction only settles quickly on one side of the distribution's peak.
   if x < (a + 1.0) / (a + b + 2.0) {
-    front * beta_fraction(x, a, b) / a
+    outside = front * beta_fraction(x, a, b) / a
+    Split { inside: 1.0 - outside, outside }
   } else {
-    1.0 - front * beta_fraction(rest, b, a) / b
+    inside = front * beta_fraction(rest, b, a) / b
+    Split { inside, outside: 1.0 - inside }
   }
 }
 
