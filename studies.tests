@@ -142,6 +142,14 @@ test "no unit changes a standardized difference" (first: Group, second: Group, d
   }
 }
 
+test "a difference scales with its unit, all across the accepted range" {
+  unit = 10.0.powi(each(-49..=49))
+  treated = Sample { mean: 3.0 * unit, standard_deviation: 4.0 * unit, size: 4 }
+  control = Sample { mean: unit, standard_deviation: 3.0 * unit, size: 9 }
+  expect means_on(:mean_difference("points"), treated, control)
+    .agrees_with(2.0 * unit, 5.0 * unit * unit)
+}
+
 test "means that can't be weighted say why" {
   expect means_on(:mean_difference("%"), tutored, untutored) fails :incompatible_scale
   expect means_on(:mean_difference("Points"), tutored, untutored) fails :incompatible_scale
@@ -177,6 +185,11 @@ test "any ordinary correlation agrees with the textbook" (step: i8, extra_pairs:
   pairs = Int(extra_pairs) + 4
   expect correlation_on(:fisher_z, r, pairs)
     .agrees_with(((1.0 + r) / (1.0 - r)).ln() / 2.0, 1.0 / (F64(pairs) - 3.0))
+}
+
+test "a correlation among any number of pairs is weighted" {
+  extra_pairs = 10.pow(each(0..=18))
+  expect correlation_on(:fisher_z, 0.0, extra_pairs + 3).agrees_with(0.0, 1.0 / F64(extra_pairs))
 }
 
 test "a correlation that can't be weighted says why" {

@@ -82,6 +82,19 @@ test "the largest counts still give an effect" {
   expect effect(trial((most, most), (each(0, 1), each(2, most))), scale).value > 0.0
 }
 
+test "more subjects in the same proportions only shrink the variance" {
+  factor = 10.pow(each(1..=17))
+  scale = each_count_scale()
+  few = effect(trial((1, 4), (7, 9)), scale)
+  many = effect(trial((factor, 4 * factor), (7 * factor, 9 * factor)), scale)
+  expect is_about(few, many.value, many.standard_error.powi(2) * F64(factor))
+}
+
+test "a zero is corrected in groups of any size" {
+  study = trial((0, 10.pow(each(0..=18))), (1, 10.pow(each(0..=18))))
+  expect effect(study, each_count_scale(), each(:half, :proportional)).correction is not none
+}
+
 test "the default correction never turns an effect around" (a: u8, b: u8, c: u16, d: u16) {
   ahead = Int(a) * Int(d) - Int(b) * Int(c)
   if ahead == 0 { return }
