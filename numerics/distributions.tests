@@ -32,6 +32,16 @@ test "the critical values of Student's t" {
   expect Distribution.student(1).critical_value(1.0.nextafter(0.0)) < beyond_any_critical_value
 }
 
+test "a confidence close to 1 leaves just the tail that was asked for" {
+  tail = 0.5.powi(each(1..=53))
+  normal = Distribution.normal.critical_value(1.0 - tail)
+  expect agrees((normal / 2.0.sqrt()).erfc(), tail)
+
+  // With two degrees of freedom, the critical value has a closed form.
+  expected = (1.0 - tail) * (2.0 / (tail * (2.0 - tail))).sqrt()
+  expect agrees(Distribution.student(2).critical_value(1.0 - tail), expected)
+}
+
 test "Student's tail falls steadily, and is heavier than the normal one" {
   degrees = each(1, 2, 3, 10, 101, 5000, 1_000_000)
   var previous = 1.0
