@@ -64,7 +64,7 @@ To match programs that always add 0.5, choose `:half`. It differs from the defau
 | `weighted` | Each study's `effect`, with any `effect.correction`, its `weight`, the result `without` it, and `is_decisive` |
 | `decisive()` | Just the decisive studies |
 | `excluded` | Each other study, with its `reason` |
-| `subgroups`, `between_subgroups`, `difference(a, b)` | Each subgroup's own result, the test of whether they differ, and one less another |
+| `subgroups`, `between_subgroups`, `difference(a, b)` | Each subgroup's own result, the test of whether they differ, and one less another. Under random effects, p-values are too small for subgroups of only a few studies |
 
 The model is fitted again without each study, so the time grows with the square of their count. With the defaults, 1,000 studies took 0.2 seconds, and 10,000 took 22.
 
@@ -73,7 +73,7 @@ For every call of `pool` that returns or fails:
 - Every study is either weighted or excluded, exactly once, with its own name and in the order given. A weighted one keeps its own subgroup, and the analysis has the scale that was asked for.
 - `pool` fails exactly when no study is usable, and the failure gives each study its own reason.
 - A study is weighted only on a scale and in a unit that it's compatible with, and an estimate is used just as it was given. An excluded study has no say in the pooled result.
-- A study that has one of the faults in `Exclusion`, such as more events than subjects, is never weighted, and the reason given for a study is true of it. The proof lets counts, means and correlations also be refused as out of range. That ordinary ones aren't is only tested.
+- A study that has one of the faults in `Exclusion`, such as more events than subjects, is never weighted, and the reason given for a study is true of it. The exception is that the proof lets any counts, means or correlation be refused as out of range. That those in range aren't is only tested.
 - A weighted study has a correction on record exactly when it has a count of zero, and under `:exclude` no such study is weighted. That the recorded amounts are the ones that were added is only tested.
 - A study's weight is its share of the total precision, counting the reported variance between studies under both random models and not under `:fixed`. That the pooled effect is the mean by those weights is only tested.
 - The pooled effect is never below the smallest estimate or above the largest, because it's clamped to them. That it's never NaN, and that the clamp only undoes rounding, are only tested.
@@ -88,6 +88,7 @@ The proofs say which studies and options go into each fit, but not that a fit's 
 ## What's only tested
 The arithmetic is only tested: conversions, the sizes of corrections, the variance between studies, the pooled effect, intervals, p-values, the range for the next study and the comparisons of subgroups. So are the order of the subgroups, and that `Study.estimate` and its like keep what they're given.
 - tests/textbook.tests checks the numbers of an analysis against separately written formulas, for generated studies under every model and estimator, at confidences from 1% to 99.9%. tests/counts.tests and studies.tests do the same for conversions, and work each corrected effect out again from its record.
+- Critical values are tested at confidences from 1e-300 to the last float below 1. Counts and correlations are tested with up to 1e18 subjects, and Hedges' g in units from the smallest float to 1e301.
 - Other tests compare with values worked out in high precision, and with the well-known results for the BCG vaccine trials.
 - Generated studies, from 1e-52 to 1e52 and with invalid numbers, test that `pool` doesn't panic, and that the weights add up to 1 and give the pooled effect.
 - That `:reml` finds the likelihood's highest peak is tested against a grid of variances. Its search rests on a bound that's argued in disagreement.stet and isn't proved, and it can't see a peak that's within 0.16% of a dip, in total variance.
