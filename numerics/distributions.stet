@@ -1,4 +1,4 @@
-// The tails of the normal, Student's t and chi-squared distributions.
+// The tails of the normal, Student's t, chi-squared and F distributions.
 import ./search
 
 pub type Degrees = Int where it >= 1
@@ -9,7 +9,8 @@ pub type Distribution = normal | student(Degrees)
 // The widest critical value is 6e15, for one degree of freedom and the last float below 1.
 const beyond_any_critical_value = 1e17
 
-// The continued fraction settles in under 100 steps for any count of studies that fits in memory.
+// The continued fraction settles in under 100 steps for Student's t, for any count of studies that
+// fits in memory. For F it takes more as both degrees of freedom grow: under 1,000 for a million.
 const max_fraction_steps = 10_000
 
 // The shares of a distribution that lie within some distance of 0, and beyond it. They add up to 1,
@@ -51,6 +52,18 @@ pub fn chi_squared_p(statistic: F64, degrees: Degrees) -> F64 {
   min(tail, 1.0)  // Rounding can carry the sum just past 1.
 }
 
+// Returns the chance of a ratio of variances at least this large, given the degrees of freedom of
+// its top and its bottom. That's the incomplete beta function I(x; bottom / 2, top / 2).
+pub fn f_p(ratio: F64, top: Degrees, bottom: Degrees) -> F64 {
+  if ratio <= 0.0 { return 1.0 }
+
+  a = F64(bottom) / 2.0
+  b = F64(top) / 2.0
+  odds = ratio * b / a  // This is (1 - x) / x.
+  front = (-a * odds.log1p() - b * (1.0 / odds).log1p() - ln_beta(a, b)).exp()
+  beta_split(1.0 / (1.0 + odds), odds / (1.0 + odds), a, b, front).outside
+}
+
 fn normal_split(distance: F64) -> Split {
   x = distance / 2.0.sqrt()
   Split { inside: x.erf(), outside: x.erfc() }
@@ -64,9 +77,14 @@ fn student_split(distance: F64, degrees: F64) -> Split {
   root_of_rest = distance / (degrees + square).sqrt()  // This survives if the square underflows.
   a = degrees / 2.0
   b = 0.5
-  ln_beta = a.ln_gamma() + b.ln_gamma() - (a + b).ln_gamma()
-  front = root_of_rest * (-a * (square / degrees).log1p() - ln_beta).exp()
+  front = root_of_rest * (-a * (square / degrees).log1p() - ln_beta(a, b)).exp()
+  beta_split(x, rest, a, b, front)
+}
 
+fn ln_beta(a: F64, b: F64) -> F64 { a.ln_gamma() + b.ln_gamma() - (a + b).ln_gamma() }
+
+// The share outside is I(x; a, b). `rest` is 1 - x, and `front` is x^a * rest^b / beta(a, b).
+fn beta_split(x: F64, rest: F64, a: F64, b: F64, front: F64) -> Split {
   // The fraction only settles quickly on one side of the distribution's peak.
   if x < (a + 1.0) / (a + b + 2.0) {
     outside = front * beta_fraction(x, a, b) / a

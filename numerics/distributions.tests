@@ -70,3 +70,41 @@ test "rounding never carries the tail of chi-squared past 1" {
     for statistic in [1e-9, 0.1, 3.0, 20.0] { expect chi_squared_p(statistic, degrees) <= 1.0 }
   }
 }
+
+test "the tail of F" {
+  expect f_p(0.0, 3, 4) == 1.0 and f_p(5e-324, 3, 4) == 1.0
+  expect agrees(f_p(4.0, 1, 4), 0.11611652351682)
+  expect agrees(f_p(0.3, 2, 6), 0.75131480090158)
+  expect agrees(f_p(3.5, 3, 1), 0.3699431627249)
+  expect agrees(f_p(2.5, 4, 10), 0.109375)
+  expect agrees(f_p(0.8, 9, 2), 0.66814297856319)
+  expect agrees(f_p(50.0, 7, 30), 8.2074971574921e-15)
+  expect agrees(f_p(1.05, 5000, 5000), 0.042279866080243)
+  expect agrees(f_p(0.99, 4999, 3), 0.61292950359775)
+  expect agrees(f_p(1.2, 3, 10_000), 0.30808071948636)
+  expect agrees(f_p(1e100, 5, 3), 1.5779953767974e-150)
+  expect f_p(1e200, 7, 30) == 0.0
+
+  // Logarithms of such large factorials leave fewer digits.
+  expect f_p(1.002, 1_000_000, 1_000_000).is_near(0.15889710379149, 1e-8)
+}
+
+test "F with one degree of freedom on top is the square of Student's t" {
+  degrees = each(1, 2, 3, 10, 101, 5000)
+  for statistic in [1e-100, 1e-8, 0.3, 1.0, 1.7, 4.0, 30.0, 1e20, 1e100] {
+    expect agrees(f_p(statistic * statistic, 1, degrees), student_p(statistic, degrees))
+  }
+}
+
+test "the tail of F never rises, and is the rest of its reciprocal's tail" {
+  top = each(1, 2, 3, 10, 101, 5000)
+  bottom = each(1, 2, 3, 10, 101, 5000)
+  var previous = 1.0
+  for step in -200..=200 {
+    ratio = 1.03.powi(step)
+    p = f_p(ratio, top, bottom)
+    expect 0.0 <= p <= previous
+    expect agrees(p + f_p(1.0 / ratio, bottom, top), 1.0)
+    previous = p
+  }
+}
