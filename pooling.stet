@@ -37,6 +37,7 @@ pub type Fit = fits.Fit
 pub type PlannedError = fits.PlannedError
 pub type Interval = fits.Interval
 pub type Subgroup = subgroups.Subgroup
+pub type Scatter = subgroups.Scatter
 pub type Difference = subgroups.Difference
 pub type Heterogeneity = disagreement.Heterogeneity
 pub type QTest = disagreement.QTest
@@ -50,6 +51,8 @@ pub data Analysis {
   excluded: List<Excluded>,
   // Those that have a weighted study, in order of appearance.
   subgroups: List<Subgroup>,
+  // The spare count and the common variance. It's none under a fixed effect, or if that count is 0.
+  within_subgroups: Scatter?,
   // The test of whether the subgroups differ, or none if there are fewer than two.
   between_subgroups: QTest?,
 }
@@ -233,6 +236,7 @@ pub fn pool(given: [Study], scale: Scale, options: Options = Options {}) -> Anal
     weighted,
     excluded,
     subgroups: groups,
+    within_subgroups: subgroups.scatter_within(groups, options.model),
     between_subgroups: subgroups.compare(groups),
   }
 }

@@ -1,12 +1,20 @@
 // Pools each subgroup by itself, and compares them.
 import ./disagreement { QTest }
-import ./fits { Fit, Interval, Options }
-import ./numerics/distributions { Distribution }
+import ./fits { Fit, Interval, Model, Options }
+import ./numerics/distributions { Degrees, Distribution }
 import ./studies { Effect }
 import ./weighting { Centered }
 
 // Under random effects, each subgroup has its own variance between studies.
 pub data Subgroup { name: Text, pooled: Fit }
+
+// How much the true effect varies within subgroups, judged from all of them together.
+pub data Scatter {
+  // The number of weighted studies that have a subgroup, less the number of subgroups.
+  spare_count: Degrees,
+  // The mean of the subgroups' own variances, each weighted by its number of studies less one.
+  common_variance: F64,
+}
 
 // One subgroup's pooled effect less another's.
 pub data Difference { estimate: F64, standard_error: F64, interval: Interval, p_value: F64 }
@@ -25,6 +33,16 @@ pub fn fit_each(members: [(Text, Effect)], options: Options) -> List<Subgroup> {
     pooled: fits.fit(group.map(member => member.1), options),
   })
 }
+
+// Returns none under a fixed effect, where nothing varies, or if no subgroup has a second study.
+pub fn scatter_within(groups: [Subgroup], model: Model) -> Scatter? {
+  if model is :fixed { return none }
+  spare_count = try Degrees.of(groups.sum(group => group.pooled.study_count - 1))
+  total = groups.sum(group => F64(group.pooled.study_count - 1) * own_variance(group.pooled))
+  Scatter { spare_count, common_variance: total / F64(spare_count) }
+}
+
+fn own_variance(pooled: Fit) -> F64 { pooled.heterogeneity?.tau_squared else 0.0 }
 
 // Tests whether the subgroups' effects differ. Returns none if there are fewer than two.
 pub fn compare(groups: [Subgroup]) -> QTest? {
