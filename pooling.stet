@@ -53,7 +53,8 @@ pub data Analysis {
   subgroups: List<Subgroup>,
   // The spare count and the common variance. It's none under a fixed effect, or if that count is 0.
   within_subgroups: Scatter?,
-  // The test of whether the subgroups differ, or none if there are fewer than two.
+  // The test of whether the subgroups differ, or none if there are fewer than two. Under random
+  // effects its p-value is from the F distribution, and it's none if the spare count is 0.
   between_subgroups: QTest?,
 }
 
@@ -206,7 +207,7 @@ pub fn pool(given: [Study], scale: Scale, options: Options = Options {}) -> Anal
   }
 
   claim if succeeds {
-    identical(result.between_subgroups, subgroups.compare(result.subgroups))
+    identical(result.between_subgroups, subgroups.compare(result.subgroups, options.model))
   }
 
   (accepted, excluded) = screen(given, scale, options.zero_counts)
@@ -237,7 +238,7 @@ pub fn pool(given: [Study], scale: Scale, options: Options = Options {}) -> Anal
     excluded,
     subgroups: groups,
     within_subgroups: subgroups.scatter_within(groups, options.model),
-    between_subgroups: subgroups.compare(groups),
+    between_subgroups: subgroups.compare(groups, options.model),
   }
 }
 
@@ -249,12 +250,14 @@ pub fn Analysis.decisive(self) -> List<Weighted> {
 }
 
 // Returns the first subgroup's effect less the second's, or none unless these name two different
-// subgroups of this analysis. It isn't adjusted for how many pairs you compare.
+// subgroups of this analysis. Under random effects it's also none if the spare count is 0. It isn't
+// adjusted for how many pairs you compare.
 pub fn Analysis.difference(self, first: Str, second: Str) -> Difference? {
   claim (result is not none)
     == (first != second
       and @subgroups.any(group => group.name == first)
-      and @subgroups.any(group => group.name == second))
+      and @subgroups.any(group => group.name == second)
+      and (@pooled.options.model is :fixed or @within_subgroups is not none))
   claim if result is some(found) {
     any a in @subgroups {
       any b in @subgroups {
@@ -268,7 +271,7 @@ pub fn Analysis.difference(self, first: Str, second: Str) -> Difference? {
   if first == second { return none }
   first_group = try @subgroups.first_where(group => group.name == first)
   second_group = try @subgroups.first_where(group => group.name == second)
-  subgroups.difference(first_group.pooled, second_group.pooled)
+  subgroups.difference(first_group.pooled, second_group.pooled, @within_subgroups, @pooled.options)
 }
 
 fn labeled_effects(weighted: [Weighted]) -> List<(Text, Effect)> {

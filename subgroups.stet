@@ -1,7 +1,7 @@
 // Pools each subgroup by itself, and compares them.
 import ./disagreement { QTest }
 import ./fits { Fit, Interval, Model, Options }
-import ./numerics/distributions { Degrees, Distribution }
+import ./numerics/distributions { Degrees, Distribution, f_p }
 import ./studies { Effect }
 import ./weighting { Centered }
 
@@ -44,30 +44,59 @@ pub fn scatter_within(groups: [Subgroup], model: Model) -> Scatter? {
 
 fn own_variance(pooled: Fit) -> F64 { pooled.heterogeneity?.tau_squared else 0.0 }
 
-// Tests whether the subgroups' effects differ. Returns none if there are fewer than two.
-pub fn compare(groups: [Subgroup]) -> QTest? {
-  claim (result is none) == (groups.size < 2)
+// Tests whether the subgroups' effects differ. Returns none if there are fewer than two, or if a
+// random model has no study to spare, since chance can't then be told from a real difference.
+pub fn compare(groups: [Subgroup], model: Model) -> QTest? {
+  claim (result is none)
+    == (groups.size < 2 or (model is not :fixed and scatter_within(groups, model) is none))
   claim if result is some(between) { between.degrees_of_freedom == groups.size - 1 }
 
   if groups.is_empty() { return none }
+  if model is :fixed { return q_test(groups, 0.0) }
+
+  scatter = try scatter_within(groups, model)
+  QTest { q, degrees_of_freedom, .. } = try q_test(groups, scatter.common_variance)
+  p_value = f_p(q / F64(degrees_of_freedom), degrees_of_freedom, scatter.spare_count)
+  QTest { q, degrees_of_freedom, p_value }
+}
+
+fn q_test(groups: [Subgroup], common_variance: F64) -> QTest? {
   effects = groups.map(group => Effect {
     value: group.pooled.estimate,
-    standard_error: group.pooled.standard_error,
+    standard_error: group.pooled.standard_error.hypot(allowance(group.pooled, common_variance)),
   })
 
   disagreement.q_test(Centered(effects))
 }
 
-// The two fits mustn't share a study, since their errors are taken to be independent.
-pub fn difference(first: Fit, second: Fit) -> Difference {
+// The two fits mustn't share a study, since their errors are taken to be independent. The scatter
+// is that of all the analysis's subgroups, and a random model has no difference without one.
+pub fn difference(first: Fit, second: Fit, scatter: Scatter?, options: Options) -> Difference? {
+  (common_variance, shape) = if options.model is :fixed {
+    (0.0, Distribution.normal)
+  } else {
+    within = try scatter
+    (within.common_variance, Distribution.student(within.spare_count))
+  }
+
+  // The allowances go in last, so that rounding can't leave less than the reported errors give.
+  reported = first.standard_error.hypot(second.standard_error)
+  added = allowance(first, common_variance).hypot(allowance(second, common_variance))
+  standard_error = reported.hypot(added)
   estimate = first.estimate - second.estimate
-  standard_error = first.standard_error.hypot(second.standard_error)
   Difference {
     estimate,
     standard_error,
-    interval: fits.interval_around(estimate, standard_error, :normal, first.options.confidence),
-    p_value: Distribution.normal.two_sided_p(estimate / standard_error),
+    interval: fits.interval_around(estimate, standard_error, shape, options.confidence),
+    p_value: shape.two_sided_p(estimate / standard_error),
   }
+}
+
+// Returns the error that a subgroup's own standard error leaves out, if its true effects really
+// vary by the common variance. One that varies more than that is taken at its word.
+fn allowance(pooled: Fit, common_variance: F64) -> F64 {
+  shortfall = max(common_variance - own_variance(pooled), 0.0)
+  (shortfall / F64(pooled.study_count)).sqrt()
 }
 
 // The claims are written in terms of this definition, which the code doesn't use.

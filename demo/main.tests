@@ -20,7 +20,7 @@ test "the demo prints its report" {
     The next store: 0.82 to 1.93
     In the north: 1.45 (1.17 to 1.81)
     In the south: 1.08 (0.85 to 1.38)
-    Difference between regions: p = 0.076
+    Difference between regions: p = 0.174
     """
 
   expect stdout.out.utf8_lossy() == expected + "\n"

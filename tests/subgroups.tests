@@ -1,4 +1,4 @@
-import pooling { Model, Options, Study, pool }
+import pooling { Options, Study, pool }
 import ./helpers { Drawn, five_labs, from_drawn, grams, heterogeneity, in_grams, spans }
 
 fn labeled(given: [Study], names: [Str]) -> List<Study> {
@@ -13,18 +13,18 @@ test "two subgroups are pooled apart, and compared" {
 
   between = analysis.between_subgroups else panic("two subgroups can be compared")
   expect between.degrees_of_freedom == 1
-  expect between.q.is_near(0.0070438601989, 1e-11) and between.p_value.is_near(0.93311390934, 1e-9)
+  expect between.q.is_near(0.0059928180317, 1e-11) and between.p_value.is_near(0.94316873484, 1e-9)
 
   difference = analysis.difference("west", "east") else panic("both are subgroups")
   expect difference.estimate.is_near(-0.068734183163, 1e-10)
-  expect spans(difference.interval, -1.6738837391, 1.5364153728)
-  expect difference.p_value.is_near(0.93311390934, 1e-9)
+  expect spans(difference.interval, -2.8943838485, 2.7569154821)
+  expect difference.p_value.is_near(0.94316873484, 1e-9)
 }
 
-test "a difference has the analysis's confidence, and is normal under every model" {
+test "a difference has the analysis's confidence, and is normal under a fixed effect" {
   given = labeled(in_grams([(1.0, 0.6), (3.0, 0.8)]), ["a", "b"])
   (confidence, low, high) = each((0.99, -0.575829304, 4.575829304), (0.5, 1.32551025, 2.67448975))
-  analysis = pool(given, grams(), Options { confidence, model: each(Model.all) })
+  analysis = pool(given, grams(), Options { confidence, model: :fixed })
   difference = analysis.difference("b", "a") else panic("both are subgroups")
   expect spans(difference.interval, low, high)
   expect difference.standard_error.is_near(1.0, 1e-12)

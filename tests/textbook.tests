@@ -39,6 +39,24 @@ fn chi_squared_tail(q: F64, degrees: Int) -> F64 {
   1.0 - total
 }
 
+// The tail of F, from Student's t or a power, and then two degrees of freedom on top at a time. The
+// steps are those of DLMF 8.17.21.
+fn f_tail(ratio: F64, top: Int, bottom: Int) -> F64 {
+  scaled = ratio * F64(top)
+  x = F64(bottom) / (F64(bottom) + scaled)
+  rest = scaled / (F64(bottom) + scaled)
+  a = F64(bottom) / 2.0
+  first = 2 - top % 2
+  var total = if first == 1 { 1.0 - coverage(scaled.sqrt(), bottom) } else { x.pow(a) }
+  for degrees in first..top by 2 {
+    b = F64(degrees) / 2.0
+    ways = ((a + b).ln_gamma() - a.ln_gamma() - (b + 1.0).ln_gamma()).exp()
+    total += ways * x.pow(a) * rest.pow(b)
+  }
+
+  total
+}
+
 data Weighing { weights: List<F64>, mean: F64, q: F64 }
 
 fn weigh(effects: [Effect], between: F64) -> Weighing {
@@ -121,22 +139,48 @@ fn expect_next_study(got: Fit, options: Options) {
 
 fn expect_comparisons(analysis: Analysis, options: Options) {
   groups = analysis.subgroups
-  expect (analysis.between_subgroups is none) == (groups.size < 2)
-  between = analysis.between_subgroups else return
-  means = groups.map(group => Effect {
-    value: group.pooled.estimate,
-    standard_error: group.pooled.standard_error,
+  is_random = options.model is not :fixed
+  spare = analysis.weighted.count(study => study.subgroup is not none) - groups.size
+  variances = groups.flat_map(group => {
+    List.filled(group.pooled.study_count - 1, modeled(group.pooled, options))
   })
 
-  expect_q_test(between, means)
+  common = if spare > 0 { variances.sum() / F64(variances.size) } else { 0.0 }
+  expect (analysis.within_subgroups is not none) == (is_random and spare > 0)
+  if analysis.within_subgroups is some(within) {
+    expect within.spare_count == spare and agrees(within.common_variance, common)
+  }
+
+  expect (analysis.between_subgroups is none) == (groups.size < 2 or (is_random and spare == 0))
+  between = analysis.between_subgroups else {
+    expect groups.all(a => groups.all(b => analysis.difference(a.name, b.name) is none))
+    return
+  }
+
+  means = groups.map(group => {
+    own = modeled(group.pooled, options)
+    added = if own < common { (common - own) / F64(group.pooled.study_count) } else { 0.0 }
+    standard_error = (group.pooled.standard_error.powi(2) + added).sqrt()
+    Effect { value: group.pooled.estimate, standard_error }
+  })
+
+  if is_random {
+    q = weigh(means, 0.0).q
+    expect between.degrees_of_freedom == groups.size - 1 and agrees(between.q, q)
+    expect agrees(between.p_value, f_tail(q / F64(groups.size - 1), groups.size - 1, spare))
+  } else {
+    expect_q_test(between, means)
+  }
+
+  degrees: Int? = if is_random { spare } else { none }
   for i in 0..groups.size {
     j = (i + 1) % groups.size
     got = analysis.difference(groups[i].name, groups[j].name) else panic("both are subgroups")
     estimate = means[i].value - means[j].value
     error = (means[i].standard_error.powi(2) + means[j].standard_error.powi(2)).sqrt()
     expect agrees(got.estimate, estimate) and agrees(got.standard_error, error)
-    expect agrees(got.p_value, 1.0 - coverage(estimate.abs() / error, none))
-    expect_interval(got.interval, estimate, error, none, options.confidence)
+    expect agrees(got.p_value, 1.0 - coverage(estimate.abs() / error, degrees))
+    expect_interval(got.interval, estimate, error, degrees, options.confidence)
   }
 }
 
