@@ -1,9 +1,5 @@
 import pooling { Analysis, Estimator, Model, Options, Scale, Study, pool }
-import ./helpers { five_labs, grams, heterogeneity, in_grams }
-
-// These reach a little past what's accepted, at both ends.
-type Exponent = Int where -52 <= it <= 52
-data Wild { digits: i8, exponent: Exponent, error_exponent: Exponent }
+import ./helpers { Wild, five_labs, from_wild, grams, heterogeneity, in_grams }
 
 // Whether the reported weights are the ones behind the pooled effect. The last term allows for the
 // smallest float over the smallest weight, which is what a product that underflows can lose.
@@ -49,11 +45,7 @@ test "any raw summaries give a sound result" (given: List<Study>, options: Optio
 }
 
 test "any mix of magnitudes gives a sound result" (drawn: List<Wild>, options: Options) {
-  results = drawn.map(study => {
-    (F64(study.digits) * 10.0.powi(study.exponent), 10.0.powi(study.error_exponent))
-  })
-
-  expect_sound_result(in_grams(results), grams(), options)
+  expect_sound_result(from_wild(drawn), grams(), options)
 }
 
 test "the corners of the accepted range give a sound result" {

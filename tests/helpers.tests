@@ -26,3 +26,13 @@ pub data Drawn { tenths: i8, error_step: u8 }
 pub fn from_drawn(drawn: [Drawn]) -> List<Study> {
   in_grams(drawn.map(study => (F64(study.tenths) / 10.0, 0.05 * 1.03.powi(study.error_step))))
 }
+
+// These reach a little past what's accepted, at both ends.
+pub type Exponent = Int where -52 <= it <= 52
+pub data Wild { digits: i8, exponent: Exponent, error_exponent: Exponent }
+
+pub fn from_wild(drawn: [Wild]) -> List<Study> {
+  in_grams(drawn.map(study => {
+    (F64(study.digits) * 10.0.powi(study.exponent), 10.0.powi(study.error_exponent))
+  }))
+}
