@@ -210,6 +210,24 @@ pub fn pool(given: [Study], scale: Scale, options: Options = Options {}) -> Anal
     identical(result.between_subgroups, subgroups.compare(result.subgroups, options.model))
   }
 
+  claim if succeeds {
+    identical(result.within_subgroups, subgroups.scatter_within(result.subgroups, options.model))
+  }
+
+  // Only a random model has a spare count, and it can't compare subgroups if that's 0.
+  claim if succeeds {
+    if result.within_subgroups is some(within) {
+      options.model is not :fixed and within.spare_count == spare_count(result)
+    } else {
+      options.model is :fixed or spare_count(result) == 0
+    }
+  }
+
+  claim if succeeds {
+    (result.between_subgroups is not none)
+      == (result.subgroups.size >= 2 and (options.model is :fixed or spare_count(result) > 0))
+  }
+
   (accepted, excluded) = screen(given, scale, options.zero_counts)
   if accepted.is_empty() { fail NothingToPool { excluded } }
 
@@ -285,6 +303,8 @@ fn labeled_effects(weighted: [Weighted]) -> List<(Text, Effect)> {
     identical(subgroups.effects_of(result, name), members_of(weighted, name))
   }
 
+  claim result.size == weighted.count(study => study.subgroup is not none)
+
   weighted.filter_map(study => study.subgroup.map(name => (copy name, study.effect)))
 }
 
@@ -352,6 +372,10 @@ spec fn usable(given: [Study], scale: Scale, policy: ZeroCounts) -> [Effect] {
 
 spec fn members_of(weighted: [Weighted], subgroup: Str) -> [Effect] {
   weighted.filter(study => study.subgroup == subgroup).map(study => study.effect)
+}
+
+spec fn spare_count(analysis: Analysis) -> Int {
+  analysis.weighted.count(study => study.subgroup is not none) - analysis.subgroups.size
 }
 
 // Whether the study at this position converts to this effect.

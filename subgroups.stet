@@ -27,7 +27,11 @@ pub fn fit_each(members: [(Text, Effect)], options: Options) -> List<Subgroup> {
       and identical(group.pooled, fits.fit(effects_of(members, group.name), options))
   }
 
+  claim result.sum(group => group.pooled.study_count) == members.size
+  claim result.size <= members.size
+
   groups = members.group_by(member => member.0)
+  proof sum_by_groups(members, member => member.0, groups, _ => 1)
   groups.map((name, group) => Subgroup {
     name,
     pooled: fits.fit(group.map(member => member.1), options),
@@ -36,6 +40,10 @@ pub fn fit_each(members: [(Text, Effect)], options: Options) -> List<Subgroup> {
 
 // Returns none under a fixed effect, where nothing varies, or if no subgroup has a second study.
 pub fn scatter_within(groups: [Subgroup], model: Model) -> Scatter? {
+  spec spare = groups.sum(group => group.pooled.study_count) - groups.size
+  claim (result is none) == (model is :fixed or spare <= 0)
+  claim if result is some(scatter) { scatter.spare_count == spare }
+
   if model is :fixed { return none }
   spare_count = try Degrees.of(groups.sum(group => group.pooled.study_count - 1))
   total = groups.sum(group => F64(group.pooled.study_count - 1) * own_variance(group.pooled))
