@@ -206,6 +206,14 @@ pub fn pool(given: [Study], scale: Scale, options: Options = Options {}) -> Anal
     }
   }
 
+  // The subgroups depend on nothing but the usable studies that have one.
+  claim if succeeds {
+    identical(
+      result.subgroups,
+      subgroups.fit_each(labeled(given, scale, options.zero_counts), options),
+    )
+  }
+
   claim if succeeds {
     identical(result.between_subgroups, subgroups.compare(result.subgroups, options.model))
   }
@@ -248,6 +256,11 @@ pub fn pool(given: [Study], scale: Scale, options: Options = Options {}) -> Anal
     }
   })
 
+  prove identical(
+    weighted.map(study => (study.subgroup, study.effect)),
+    with_labels(given, accepted),
+  )
+  prove identical(labeled_effects(weighted), labeled(given, scale, options.zero_counts))
   groups = subgroups.fit_each(labeled_effects(weighted), options)
   Analysis {
     scale,
@@ -303,6 +316,7 @@ fn labeled_effects(weighted: [Weighted]) -> List<(Text, Effect)> {
     identical(subgroups.effects_of(result, name), members_of(weighted, name))
   }
 
+  claim identical(result, only_labeled(weighted.map(study => (study.subgroup, study.effect))))
   claim result.size == weighted.count(study => study.subgroup is not none)
 
   weighted.filter_map(study => study.subgroup.map(name => (copy name, study.effect)))
@@ -331,6 +345,8 @@ fn screen(
     index == usable(given[..study.position], scale, zero_counts).size
   }
 
+  claim identical(with_labels(given, result.0), usable_with_labels(given, scale, zero_counts))
+
   var accepted = List<Accepted>(), excluded = List<Excluded>()
   for position, study in given {
     invariant every each in accepted { each.position < position }
@@ -339,6 +355,11 @@ fn screen(
     invariant identical(
       accepted.map(each => each.effect),
       usable(given[..position], scale, zero_counts),
+    )
+
+    invariant identical(
+      with_labels(given, accepted),
+      usable_with_labels(given[..position], scale, zero_counts),
     )
 
     effect = study.evidence.effect_on(scale, zero_counts) catch reason {
@@ -368,6 +389,30 @@ spec fn usable(given: [Study], scale: Scale, policy: ZeroCounts) -> [Effect] {
   last = given.last() else return []
   earlier = usable(given[..given.size - 1], scale, policy)
   if last.evidence.effect_on(scale, policy) returns effect { earlier + [effect] } else { earlier }
+}
+
+spec fn usable_with_labels(given: [Study], scale: Scale, policy: ZeroCounts) -> [(Text?, Effect)] {
+  claim result.size <= given.size
+
+  last = given.last() else return []
+  earlier = usable_with_labels(given[..given.size - 1], scale, policy)
+  if last.evidence.effect_on(scale, policy) returns effect {
+    earlier + [(last.subgroup, effect)]
+  } else {
+    earlier
+  }
+}
+
+spec fn with_labels(given: [Study], accepted: [Accepted]) -> [(Text?, Effect)] {
+  accepted.map(study => (given.get(study.position)?.subgroup, study.effect))
+}
+
+spec fn only_labeled(effects: [(Text?, Effect)]) -> [(Text, Effect)] {
+  effects.filter_map(each => each.0.map(name => (copy name, each.1)))
+}
+
+spec fn labeled(given: [Study], scale: Scale, policy: ZeroCounts) -> [(Text, Effect)] {
+  only_labeled(usable_with_labels(given, scale, policy))
 }
 
 spec fn members_of(weighted: [Weighted], subgroup: Str) -> [Effect] {

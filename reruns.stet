@@ -54,6 +54,36 @@ pub proof fn excluded_changes_nothing(
   )
 }
 
+// A study that's excluded, or has no subgroup, has no say in any comparison.
+pub proof fn outsider_changes_no_comparison(
+  given: [Study],
+  rest: [Study],
+  position: Size,
+  scale: Scale,
+  options: Options,
+  first: Str,
+  second: Str,
+) {
+  require leaves_out(given, position, rest)
+  require given[position].subgroup is none
+    or given[position].evidence.effect_on(scale, options.zero_counts) fails _
+
+  claim if pool(given, scale, options) returns analysis
+      and pool(rest, scale, options) returns rerun {
+    identical(rerun.subgroups, analysis.subgroups)
+      and identical(rerun.within_subgroups, analysis.within_subgroups)
+      and identical(rerun.between_subgroups, analysis.between_subgroups)
+      and identical(rerun.difference(first, second), analysis.difference(first, second))
+  }
+
+  spec policy = options.zero_counts
+  labeled_join(given[..position + 1], given[position + 1..], scale, policy)
+  labeled_join(given[..position], [given[position]], scale, policy)
+  labeled_join(given[..position], given[position + 1..], scale, policy)
+  prove labeled([given[position]], scale, policy).is_empty()
+  prove identical(labeled(rest, scale, policy), labeled(given, scale, policy))
+}
+
 spec fn leaves_out(given: [Study], position: Size, rest: [Study]) -> Bool {
   position < given.size and identical(rest, given[..position] + given[position + 1..])
 }
@@ -84,5 +114,12 @@ proof fn usable_join(first: [Study], second: [Study], scale: Scale, policy: Zero
   claim identical(
     usable(first + second, scale, policy),
     usable(first, scale, policy) + usable(second, scale, policy),
+  )
+}
+
+proof fn labeled_join(first: [Study], second: [Study], scale: Scale, policy: ZeroCounts) {
+  claim identical(
+    usable_with_labels(first + second, scale, policy),
+    usable_with_labels(first, scale, policy) + usable_with_labels(second, scale, policy),
   )
 }
