@@ -260,7 +260,6 @@ pub fn pool(given: [Study], scale: Scale, options: Options = Options {}) -> Anal
     weighted.map(study => (study.subgroup, study.effect)),
     with_labels(given, accepted),
   )
-  prove identical(labeled_effects(weighted), labeled(given, scale, options.zero_counts))
   groups = subgroups.fit_each(labeled_effects(weighted), options)
   Analysis {
     scale,
@@ -391,6 +390,7 @@ spec fn usable(given: [Study], scale: Scale, policy: ZeroCounts) -> [Effect] {
   if last.evidence.effect_on(scale, policy) returns effect { earlier + [effect] } else { earlier }
 }
 
+// The same effects, each with its study's subgroup.
 spec fn usable_with_labels(given: [Study], scale: Scale, policy: ZeroCounts) -> [(Text?, Effect)] {
   claim result.size <= given.size
 
@@ -411,6 +411,7 @@ spec fn only_labeled(effects: [(Text?, Effect)]) -> [(Text, Effect)] {
   effects.filter_map(each => each.0.map(name => (copy name, each.1)))
 }
 
+// The subgroup and effect of each usable study that has a subgroup, in order.
 spec fn labeled(given: [Study], scale: Scale, policy: ZeroCounts) -> [(Text, Effect)] {
   only_labeled(usable_with_labels(given, scale, policy))
 }

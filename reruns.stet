@@ -80,6 +80,8 @@ pub proof fn outsider_changes_no_comparison(
   labeled_join(given[..position + 1], given[position + 1..], scale, policy)
   labeled_join(given[..position], [given[position]], scale, policy)
   labeled_join(given[..position], given[position + 1..], scale, policy)
+
+  // This study adds nothing between the two halves.
   prove labeled([given[position]], scale, policy).is_empty()
   prove identical(labeled(rest, scale, policy), labeled(given, scale, policy))
 }
