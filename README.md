@@ -64,9 +64,42 @@ To match programs that always add 0.5, choose `:half`. It differs from the defau
 | `weighted` | Each study's `effect`, with any `effect.correction`, its `weight`, the result `without` it, and `is_decisive` |
 | `decisive()` | Just the decisive studies |
 | `excluded` | Each other study, with its `reason` |
-| `subgroups`, `between_subgroups`, `difference(a, b)` | Each subgroup's own result, the test of whether they differ, and one less another. Under random effects, p-values are too small for subgroups of only a few studies |
+| `subgroups`, `between_subgroups`, `difference(a, b)` | Each subgroup's own result, the test of whether they differ, and one less another |
+| `within_subgroups` | The `spare_count` and the `common_variance` that those comparisons use. It's none under a fixed effect, or if the spare count is 0 |
+
+Under Hartung and Knapp's model, one study keeps its own interval, which can be narrower than that of two. So two studies that agree can both be decisive: two that each report 3 with a standard error of 1 include no effect together, though neither does alone.
 
 The model is fitted again without each study, so the time grows with the square of their count. With the defaults, 1,000 studies took 0.2 seconds, and 10,000 took 22.
+
+## Comparing subgroups
+Under a fixed effect, the test is chi-squared and a difference is normal, from the standard errors that the subgroups report.
+
+Under both random models, a small subgroup shows little of how much its true effect varies, and a subgroup of one shows nothing. So comparisons follow this rule, which leaves each subgroup's own result alone:
+1. The **spare count** is the number of weighted studies that have a subgroup, less the number of subgroups. If it's 0, chance can't be told from a real difference, so there's no test and no difference.
+2. The **common variance** is the mean of the subgroups' own variances between studies, each weighted by its number of studies less one.
+3. Where a subgroup's own variance is below the common one, the shortfall is divided by its number of studies, and added to the square of its standard error.
+4. Q comes from those standard errors. Its p-value is that of Q over its degrees of freedom, in the F distribution with those degrees of freedom and the spare count.
+5. A difference uses the same standard errors, and Student's t with the spare count. The common variance and the spare count come from all the subgroups, not only those two.
+
+**A small subgroup that varies much more than the rest is still said to differ too often.** In simulations with no real difference and standard errors of 0.1, p should be under 0.05 in 5% of comparisons:
+
+| Subgroups, and the spread of their true effects | This rule | Chi-squared |
+|-|-:|-:|
+| One study and five, all 0.3 | 5% | 35% |
+| Five subgroups of three, all 0.3 | 3% | 31% |
+| Three studies at 0.5, and ten at 0.1 | 13% | 18% |
+| One study at 0.5, and ten at 0.1 | 52% | 67% |
+
+To match programs that use the conventional chi-squared test, pool the subgroups' results as estimates under a fixed effect:
+
+```stet
+results = analysis.subgroups.map(group => {
+  Study.estimate(group.name, analysis.scale, group.pooled.estimate, group.pooled.standard_error)
+})
+
+across = pooling.pool(results, analysis.scale, pooling.Options { model: :fixed })
+conventional = across.pooled.heterogeneity?.q_test
+```
 
 ## What's proved
 For every call of `pool` that returns or fails:
@@ -79,19 +112,22 @@ For every call of `pool` that returns or fails:
 - The pooled effect is never below the smallest estimate or above the largest, because it's clamped to them. That it's never NaN, and that the clamp only undoes rounding, are only tested.
 - The result without a study is what `pool` gives for the other studies, and is none if that call fails.
 - A study is marked decisive exactly when leaving it out changes whether the interval includes no effect. With no study left, no effect counts as included. `decisive()` lists all of those studies, and no others.
-- Each subgroup that has a weighted study is listed once, and is fitted to just those studies, with the analysis's options. The test between subgroups is there exactly when there are two or more.
+- Each subgroup that has a weighted study is listed once, and is fitted to just those studies, with the analysis's options.
+- The spare count is as defined above, and is reported exactly when the model is random and the count isn't 0. The test between subgroups is there exactly when there are two or more, and either the model is fixed or the spare count isn't 0.
+- Leaving out a study that's excluded, or that has no subgroup, changes no subgroup, test or difference, nor the spare count or the common variance.
 
-`difference(a, b)` answers exactly when those name two different subgroups, and its estimate is a's less b's. `next_study` is none exactly when a random model has fewer than three studies. `pool` never loops forever.
+`difference(a, b)` answers exactly when those name two different subgroups, and either the model is fixed or there's a spare count. Its estimate is a's less b's. `next_study` is none exactly when a random model has fewer than three studies. `pool` never loops forever.
 
 The proofs say which studies and options go into each fit, but not that a fit's arithmetic is right, or that it never panics.
 
 ## What's only tested
-The arithmetic is only tested: conversions, the sizes of corrections, the variance between studies, the pooled effect, intervals, p-values, the range for the next study and the comparisons of subgroups. So are the order of the subgroups, and that `Study.estimate` and its like keep what they're given.
+The arithmetic is only tested: conversions, the sizes of corrections, the variance between studies, the pooled effect, intervals, p-values, the range for the next study, the common variance and the comparisons of subgroups. So are the order of the subgroups, and that `Study.estimate` and its like keep what they're given.
 - tests/textbook.tests checks the numbers of an analysis against separately written formulas, for generated studies under every model and estimator, at confidences from 1% to 99.9%. tests/counts.tests and studies.tests do the same for conversions, and work each corrected effect out again from its record.
+- That the test and the difference of two subgroups give the same p-value, and that a difference's standard error is never below what the reported ones give, are tested on generated studies from 1e-50 to 1e50. A seeded simulation tests how often small subgroups that vary alike are wrongly said to differ.
 - Critical values are tested at confidences from 1e-300 to the last float below 1. Counts and correlations are tested with up to 1e18 subjects, and Hedges' g in units from the smallest float to 1e301.
 - Other tests compare with values worked out in high precision, and with the well-known results for the BCG vaccine trials.
 - Generated studies, from 1e-52 to 1e52 and with invalid numbers, test that `pool` doesn't panic, and that the weights add up to 1 and give the pooled effect.
 - That `:reml` finds the likelihood's highest peak is tested against a grid of variances. Its search rests on a bound that's argued in disagreement.stet and isn't proved, and it can't see a peak that's within 0.16% of a dip, in total variance.
 
 ## What's checked at run time
-A confidence that isn't between 0 and 1 is a panic, and so is a negative or NaN standard error for `next_study`. The searches for a variance and for a t probability check that they found an answer, and panic if they didn't. No input is known to cause that.
+A confidence that isn't between 0 and 1 is a panic, and so is a negative or NaN standard error for `next_study`. The searches for a variance and for a t or F probability check that they found an answer, and panic if they didn't. No input is known to cause that.

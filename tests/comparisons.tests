@@ -128,3 +128,15 @@ test "Hartung and Knapp's standard errors are widened too" {
   expect rounds_to(difference.estimate, 0.57308) and rounds_to(difference.standard_error, 0.20113)
   expect runs(difference.interval, 0.1443, 1.00185)
 }
+
+test "pooling the subgroups' results under a fixed effect gives the conventional test" {
+  analysis = pool(one_and_five(), grams())
+  results = analysis.subgroups.map(group => {
+    Study.estimate(group.name, analysis.scale, group.pooled.estimate, group.pooled.standard_error)
+  })
+
+  across = pool(results, analysis.scale, Options { model: :fixed })
+  conventional = across.pooled.heterogeneity?.q_test else panic("there are two subgroups")
+  expect conventional.q.is_near(0.49 / 0.027, 1e-9) and conventional.degrees_of_freedom == 1
+  expect rounds_to(conventional.p_value, 0.00002)
+}

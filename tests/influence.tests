@@ -39,6 +39,11 @@ test "a lone study is decisive exactly when it shows an effect" {
   expect decisive_names(in_grams([(1.0, 1.0)]), Options {}).is_empty()
 }
 
+test "under Hartung and Knapp's model, two studies that agree can both be decisive" {
+  options = Options { model: :random_hartung_knapp }
+  expect decisive_names(in_grams([(3.0, 1.0), (3.0, 1.0)]), options) == ["0", "1"]
+}
+
 fn rerun_without(given: [Study], position: Int, options: Options) -> Fit? {
   rest = given[..position] + given[position + 1..]
   analysis = pool(rest, grams(), options) catch _ { return none }
