@@ -9,15 +9,18 @@ None.
 3. If my counts were corrected for a zero, the result says so, and by how much. Counts without a zero are never changed.
 4. A study is called decisive exactly when leaving it out changes whether the interval includes no effect.
 5. The result without a study is the one that I'd get by running the analysis again without it.
-6. Bad numbers in one study never spoil the rest: the pooled effect is a finite number between the smallest and largest estimates, and the weights add up to 1.
+6. Bad numbers in one study never spoil the rest: the pooled effect is a finite number between the smallest and largest estimates, and the weights add up to 1. The one exception is a Mantel and Haenszel ratio of studies of which one has a zero count. That may lie outside their own estimates, and isn't moved.
 7. With exactly two subgroups, the test and their difference give the same p-value, apart from rounding.
 8. A difference's standard error is never below what the two subgroups' reported standard errors would give.
 9. Excluded studies, and studies with no subgroup, have no say in any comparison.
+10. A Mantel and Haenszel ratio that isn't reported as corrected has the same estimate, interval and weights whichever of the two corrections I choose.
+11. Under Mantel and Haenszel's model, for any counts that are accepted, the pooled effect and its standard error are finite, and every weight is above 0.
+12. Under that model, a lone study's result is its own estimate and standard error, apart from rounding.
 
 ## Other rules
 - Names are only labels. Two studies with the same name are both weighted, and are told apart by position.
 - Weighted and excluded studies are listed in the order that they were given, and subgroups in the order of their first weighted study.
-- A study with several faults gets one reason. If it's on an incompatible scale, that's the one.
+- A study with several faults gets one reason. If it's on an incompatible scale, that's the one. Next, under Mantel and Haenszel's model, is that it isn't given as counts.
 - A study on another scale doesn't stop the analysis. The caller names the scale, and a study that can't be put on it is excluded with that reason.
 - A lone study is decisive exactly when its own interval excludes no effect, since with no studies nothing rules out "no effect".
 - If the restricted likelihood has several peaks, the highest is used, so a program that climbs from a guess may report another.
@@ -39,3 +42,10 @@ None.
   - Where a subgroup's own variance is below the common one, the shortfall over its number of studies is added to the square of its standard error.
   - The test's p-value is that of Q over its degrees of freedom, in the F distribution with those and the spare count. A difference uses Student's t with the spare count.
   - If the spare count is 0, there's no test and no difference, but the subgroups are still listed.
+- Mantel and Haenszel's model is a fixed effect for odds ratios, risk ratios and risk differences. Say that a of n treated subjects had the event and b didn't, c of m controls had it and d didn't, and N is n + m:
+  - Counts are excluded as under the other models. Each study's own estimate, standard error and correction are the same too, and disagreement is measured from those.
+  - A ratio is the sum of tops over the sum of bottoms, from the uncorrected counts. They're ad/N and bc/N for odds, and am/N and cn/N for risks. Its logarithm's variance is Robins, Breslow and Greenland's for odds. For risks it's the sum of (a·n·d + c·m·b)/N², over the product of the two sums.
+  - A study's weight in a ratio is the mean of its share of the tops and its share of the bottoms.
+  - If ad is 0 in each of a result's k studies, or bc is, either ratio gives each study 1/k of its recorded correction, and says so. The estimate and weights use the amounts recorded for the estimate, and the standard error uses its own. The whole, each result without a study and each subgroup settle that from their own studies.
+  - A risk difference is the mean of the studies' own, weighted by nm/N, and is never corrected. Its variance is the sum of each squared share times that study's own squared standard error.
+  - Intervals, p-values, decisive studies, the range for the next study and comparisons of subgroups are as under a fixed effect.
