@@ -57,6 +57,7 @@ fn Counts.effect_on(self, scale: Scale, zero_counts: ZeroCounts) -> Effect fails
     value: @value(measure, correction?.for_estimate else nothing),
     standard_error: @variance(measure, correction?.for_standard_error else nothing).sqrt(),
     correction,
+    counts: self,
   }
 }
 

@@ -11,7 +11,11 @@ pub fn fit_without(effects: [Effect], index: Size, options: Options) -> Fit? {
     identical(repeated, fits.fit(effects[..index] + effects[index + 1..], options))
   }
 
-  rest = effects[..index] + effects[index + 1..]
+  // This runs once for each study, and joining the halves with + would copy some effects twice.
+  var rest = List<Effect>()
+  rest.reserve(effects.size - 1)
+  rest.extend(effects[..index])
+  rest.extend(effects[index + 1..])
   if rest.is_empty() { none } else { fits.fit(rest, options) }
 }
 

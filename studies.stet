@@ -21,6 +21,8 @@ pub data Effect {
   standard_error: F64,
   // This is none unless the study had a count of zero.
   correction: Correction? = none,
+  // The study's counts before any correction, or none if it wasn't given as counts.
+  counts: Counts? = none,
 }
 
 // Why a study gets no weight.
@@ -90,6 +92,11 @@ pub fn Evidence.effect_on(self, scale: Scale, zero_counts: ZeroCounts = :proport
   // An estimate is used just as it was given.
   claim if succeeds and self is :estimate(given) {
     identical(result.value, given.value) and identical(result.standard_error, given.standard_error)
+  }
+
+  // Counts are kept just as they were given, and nothing else has any.
+  claim if succeeds {
+    if self is :counts(given) { result.counts == given } else { result.counts is none }
   }
 
   effect = match self {

@@ -46,6 +46,13 @@ test "unequal groups get their shares of the subjects added" {
   expect got.correction == Correction { for_estimate: shares, for_standard_error: shares }
 }
 
+test "an effect keeps the counts as they were before any correction" {
+  got = effect(trial((0, 10), (4, 30)), each_count_scale())
+  expect got.counts?.treated == Arm { events: 0, total: 10 }
+  expect got.counts?.control == Arm { events: 4, total: 30 }
+  expect effect(Study.estimate("a", :log_odds_ratio, 0.4, 0.2), :log_odds_ratio).counts is none
+}
+
 test "a small group with no events isn't made to look harmed, unless halves are asked for" {
   study = trial((0, 10), (1, 1000))
   expect effect(study, :log_odds_ratio).value < 0.0
