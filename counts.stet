@@ -27,7 +27,7 @@ const halves = Added { treated: 0.5, control: 0.5 }
 type Measure = odds_ratio | risk_ratio | risk_difference
 
 // A group's counts after any correction.
-type Cells { events: F64, others: F64 }
+internal data Cells { events: F64, others: F64 }
 
 // A study that counts events in two groups. It can be pooled as a log odds ratio, a log risk ratio
 // or a risk difference.
@@ -99,7 +99,7 @@ fn Counts.variance(self, measure: Measure, added: Added) -> F64 {
   @treated.cells(added.treated).variance(measure) + @control.cells(added.control).variance(measure)
 }
 
-fn Arm.cells(self, added: F64) -> Cells {
+internal fn Arm.cells(self, added: F64) -> Cells {
   Cells { events: F64(@events) + added, others: F64(@total - @events) + added }
 }
 

@@ -1,0 +1,138 @@
+// Mantel and Haenszel's estimates, which come from the counts themselves. With rare events, weights
+// from each study's own standard error follow its luck and its correction, and bend the answer.
+import ./scales { Scale }
+import ./studies { Added, Correction, Counts, Effect }
+
+pub data Pooled { estimate: F64, standard_error: F64, correction_fraction: F64? }
+
+// The events and non-events, after any correction, of the treated group and then of the controls.
+type Table { a: F64, b: F64, c: F64, d: F64 }
+
+// What a study adds to each side of the pooled ratio.
+type Terms { top: F64, bottom: F64 }
+
+// Every effect has to have its counts. The scale is one of the three that counts can be put on.
+pub fn pool(effects: [Effect], scale: Scale) -> Pooled {
+  if scale is :risk_difference { return pool_differences(effects) }
+
+  fraction = correction_fraction(effects)
+  for_estimate = tables(effects, fraction, correction => correction.for_estimate)
+  for_error = tables(effects, fraction, correction => correction.for_standard_error)
+  Pooled {
+    estimate: log_ratio(for_estimate, scale),
+    standard_error: log_ratio_variance(for_error, scale).sqrt(),
+    correction_fraction: fraction,
+  }
+}
+
+// Returns the share of the total weight that each effect has.
+pub fn shares(effects: [Effect], scale: Scale) -> List<F64> {
+  claim result.size == effects.size
+
+  if scale is :risk_difference { return difference_shares(effects) }
+
+  // A share of the bottoms alone would be 0 for a study that does move the ratio.
+  counts = tables(effects, correction_fraction(effects), correction => correction.for_estimate)
+  total = totals(counts, scale)
+  counts.map(table => table.terms(scale).share_of(total))
+}
+
+fn counts_of(effect: Effect) -> Counts {
+  effect.counts else panic("a study without counts is excluded from this model")
+}
+
+// If the counts all point one way, a ratio of them can be 0 or infinite. The studies then share one
+// correction between them, since a whole one each would pull the ratio in more as studies are
+// added.
+fn correction_fraction(effects: [Effect]) -> F64? {
+  is_one_way = effects.all(effect => not can_rise(counts_of(effect)))
+    or effects.all(effect => not can_fall(counts_of(effect)))
+  if is_one_way { 1.0 / F64(effects.size) } else { none }
+}
+
+// Whether ad is above 0.
+fn can_rise(counts: Counts) -> Bool {
+  counts.treated.events > 0 and counts.control.events < counts.control.total
+}
+
+// Whether bc is above 0.
+fn can_fall(counts: Counts) -> Bool {
+  counts.control.events > 0 and counts.treated.events < counts.treated.total
+}
+
+// Returns each study's counts, with this fraction of the chosen part of its correction added.
+fn tables(effects: [Effect], fraction: F64?, chosen: fn(Correction) -> Added) -> List<Table> {
+  share = fraction else return effects.map(effect => Table(counts_of(effect), 0.0, 0.0))
+  effects.map(effect => {
+    added = chosen(effect.correction else panic("counts that all point one way each have a zero"))
+    Table(counts_of(effect), share * added.treated, share * added.control)
+  })
+}
+
+fn Table.new(counts: Counts, to_treated: F64, to_control: F64) -> Table {
+  treated = counts.treated.cells(to_treated)
+  control = counts.control.cells(to_control)
+  Table { a: treated.events, b: treated.others, c: control.events, d: control.others }
+}
+
+fn Table.subjects(self) -> F64 { @a + @b + @c + @d }
+
+fn Table.terms(self, scale: Scale) -> Terms {
+  if scale is :log_odds_ratio {
+    Terms { top: @a * @d / @subjects(), bottom: @b * @c / @subjects() }
+  } else {
+    Terms { top: @a * (@c + @d) / @subjects(), bottom: @c * (@a + @b) / @subjects() }
+  }
+}
+
+fn Terms.share_of(self, total: Terms) -> F64 { (@top / total.top + @bottom / total.bottom) / 2.0 }
+
+fn totals(counts: [Table], scale: Scale) -> Terms {
+  Terms {
+    top: counts.sum(table => table.terms(scale).top),
+    bottom: counts.sum(table => table.terms(scale).bottom),
+  }
+}
+
+// Dividing the totals would round a risk ratio that's very near 1 by more than its standard error.
+// So this starts from the tops less the bottoms, which is the same for odds and for risks.
+fn log_ratio(counts: [Table], scale: Scale) -> F64 {
+  total = totals(counts, scale)
+  lead = counts.sum(table => (table.a * table.d - table.b * table.c) / table.subjects())
+  if lead >= 0.0 { (lead / total.bottom).log1p() } else { -(-lead / total.top).log1p() }
+}
+
+fn log_ratio_variance(counts: [Table], scale: Scale) -> F64 {
+  total = totals(counts, scale)
+  counts.sum(table => {
+    Table { a, b, c, d } = table
+    if scale is :log_odds_ratio {
+      // These are the three sums of Robins, Breslow and Greenland (1986), factored.
+      spread = ((a + d) / total.top + (b + c) / total.bottom) / table.subjects()
+      table.terms(scale).share_of(total) * spread
+    } else {
+      (a * (a + b) * d + c * (c + d) * b) / table.subjects().powi(2) / (total.top * total.bottom)
+    }
+  })
+}
+
+fn pool_differences(effects: [Effect]) -> Pooled {
+  var estimate = 0.0, variance = 0.0
+  for index, share in difference_shares(effects) {
+    estimate += share * effects[index].value
+    variance += (share * effects[index].standard_error).powi(2)
+  }
+
+  Pooled { estimate, standard_error: variance.sqrt(), correction_fraction: none }
+}
+
+fn difference_shares(effects: [Effect]) -> List<F64> {
+  weights = effects.map(effect => {
+    counts = counts_of(effect)
+    (treated, control) = (F64(counts.treated.total), F64(counts.control.total))
+    treated * control / (treated + control)
+  })
+
+  total = weights.sum()
+  weights.map(weight => weight / total)
+}
