@@ -106,19 +106,18 @@ pub fn pool(given: [Study], scale: Scale, options: Options = Options {}) -> Anal
 
   // Each has its own effect or its own reason, and one usable study is enough.
   claim if succeeds {
-    (every study in result.weighted {
-      gives(given, study.position, study.effect, scale, options.zero_counts)
-    }) and every study in result.excluded { explains(given, study, scale, options.zero_counts) }
+    (every study in result.weighted { gives(given, study.position, study.effect, scale, options) })
+      and every study in result.excluded { explains(given, study, scale, options) }
   }
 
   claim every study in given {
-    if study.evidence.effect_on(scale, options.zero_counts) succeeds { succeeds }
+    if admit(study.evidence, scale, options) succeeds { succeeds }
   }
 
   // A failure lists every study in its own place, with its own reason.
   claim if fails failure {
     failure.excluded.size == given.size and every position, study in failure.excluded {
-      study.position == position and explains(given, study, scale, options.zero_counts)
+      study.position == position and explains(given, study, scale, options)
     }
   }
 
@@ -146,16 +145,16 @@ pub fn pool(given: [Study], scale: Scale, options: Options = Options {}) -> Anal
 
   // The weighted effects depend on nothing but the usable studies. reruns.stet builds on this.
   claim if succeeds {
-    identical(result.weighted.map(study => study.effect), usable(given, scale, options.zero_counts))
+    identical(result.weighted.map(study => study.effect), usable(given, scale, options))
   }
 
   claim if succeeds {
     every index, study in result.weighted {
-      index == usable(given[..study.position], scale, options.zero_counts).size
+      index == usable(given[..study.position], scale, options).size
     }
   }
 
-  claim fails == usable(given, scale, options.zero_counts).is_empty()
+  claim fails == usable(given, scale, options).is_empty()
 
   // Only the weighted studies are pooled, and each repeat leaves out just its own study.
   claim if succeeds {
@@ -208,10 +207,7 @@ pub fn pool(given: [Study], scale: Scale, options: Options = Options {}) -> Anal
 
   // The subgroups depend on nothing but the usable studies that have one.
   claim if succeeds {
-    identical(
-      result.subgroups,
-      subgroups.fit_each(labeled(given, scale, options.zero_counts), options),
-    )
+    identical(result.subgroups, subgroups.fit_each(labeled(given, scale, options), options))
   }
 
   claim if succeeds {
@@ -236,7 +232,7 @@ pub fn pool(given: [Study], scale: Scale, options: Options = Options {}) -> Anal
       == (result.subgroups.size >= 2 and (options.model is :fixed or spare_count(result) > 0))
   }
 
-  (accepted, excluded) = screen(given, scale, options.zero_counts)
+  (accepted, excluded) = screen(given, scale, options)
   if accepted.is_empty() { fail NothingToPool { excluded } }
 
   effects = accepted.map(study => study.effect)
@@ -321,17 +317,11 @@ fn labeled_effects(weighted: [Weighted]) -> List<(Text, Effect)> {
   weighted.filter_map(study => study.subgroup.map(name => (copy name, study.effect)))
 }
 
-fn screen(
-  given: [Study],
-  scale: Scale,
-  zero_counts: ZeroCounts,
-) -> (List<Accepted>, List<Excluded>) {
+fn screen(given: [Study], scale: Scale, options: Options) -> (List<Accepted>, List<Excluded>) {
   claim result.0.size + result.1.size == given.size
-  claim every study in result.0 {
-    gives(given, study.position, study.effect, scale, zero_counts)
-  }
+  claim every study in result.0 { gives(given, study.position, study.effect, scale, options) }
 
-  claim every study in result.1 { explains(given, study, scale, zero_counts) }
+  claim every study in result.1 { explains(given, study, scale, options) }
   claim every position in 0..given.size { listings(result.0, result.1, position) == 1 }
   claim is_rising(result.0.map(study => study.position))
   claim is_rising(result.1.map(study => study.position))
@@ -339,12 +329,12 @@ fn screen(
     every position, study in result.1 { study.position == position }
   }
 
-  claim identical(result.0.map(study => study.effect), usable(given, scale, zero_counts))
+  claim identical(result.0.map(study => study.effect), usable(given, scale, options))
   claim every index, study in result.0 {
-    index == usable(given[..study.position], scale, zero_counts).size
+    index == usable(given[..study.position], scale, options).size
   }
 
-  claim identical(with_labels(given, result.0), usable_with_labels(given, scale, zero_counts))
+  claim identical(with_labels(given, result.0), usable_with_labels(given, scale, options))
 
   var accepted = List<Accepted>(), excluded = List<Excluded>()
   for position, study in given {
@@ -353,15 +343,15 @@ fn screen(
     invariant every earlier in 0..position { listings(accepted, excluded, earlier) == 1 }
     invariant identical(
       accepted.map(each => each.effect),
-      usable(given[..position], scale, zero_counts),
+      usable(given[..position], scale, options),
     )
 
     invariant identical(
       with_labels(given, accepted),
-      usable_with_labels(given[..position], scale, zero_counts),
+      usable_with_labels(given[..position], scale, options),
     )
 
-    effect = study.evidence.effect_on(scale, zero_counts) catch reason {
+    effect = admit(study.evidence, scale, options) catch reason {
       excluded.push(Excluded { position, name: study.name, reason })
       continue
     }
@@ -370,6 +360,12 @@ fn screen(
   }
 
   (accepted, excluded)
+}
+
+// Returns the effect that the evidence has in this analysis, or fails with the reason to exclude
+// it.
+fn admit(evidence: Evidence, scale: Scale, options: Options) -> Effect fails Exclusion {
+  evidence.effect_on(scale, options.zero_counts)
 }
 
 // The claims are written in terms of these definitions, which the code doesn't use.
@@ -384,19 +380,19 @@ spec fn is_rising(positions: [Size]) -> Bool {
 }
 
 // The effects of the studies that can be put on this scale, in order.
-spec fn usable(given: [Study], scale: Scale, policy: ZeroCounts) -> [Effect] {
+spec fn usable(given: [Study], scale: Scale, options: Options) -> [Effect] {
   last = given.last() else return []
-  earlier = usable(given[..given.size - 1], scale, policy)
-  if last.evidence.effect_on(scale, policy) returns effect { earlier + [effect] } else { earlier }
+  earlier = usable(given[..given.size - 1], scale, options)
+  if admit(last.evidence, scale, options) returns effect { earlier + [effect] } else { earlier }
 }
 
 // The same effects, each with its study's subgroup.
-spec fn usable_with_labels(given: [Study], scale: Scale, policy: ZeroCounts) -> [(Text?, Effect)] {
+spec fn usable_with_labels(given: [Study], scale: Scale, options: Options) -> [(Text?, Effect)] {
   claim result.size <= given.size
 
   last = given.last() else return []
-  earlier = usable_with_labels(given[..given.size - 1], scale, policy)
-  if last.evidence.effect_on(scale, policy) returns effect {
+  earlier = usable_with_labels(given[..given.size - 1], scale, options)
+  if admit(last.evidence, scale, options) returns effect {
     earlier + [(last.subgroup, effect)]
   } else {
     earlier
@@ -412,8 +408,8 @@ spec fn only_labeled(effects: [(Text?, Effect)]) -> [(Text, Effect)] {
 }
 
 // The subgroup and effect of each usable study that has a subgroup, in order.
-spec fn labeled(given: [Study], scale: Scale, policy: ZeroCounts) -> [(Text, Effect)] {
-  only_labeled(usable_with_labels(given, scale, policy))
+spec fn labeled(given: [Study], scale: Scale, options: Options) -> [(Text, Effect)] {
+  only_labeled(usable_with_labels(given, scale, options))
 }
 
 spec fn members_of(weighted: [Weighted], subgroup: Str) -> [Effect] {
@@ -430,18 +426,18 @@ spec fn gives(
   position: Size,
   effect: Effect,
   scale: Scale,
-  policy: ZeroCounts,
+  options: Options,
 ) -> Bool {
   position < given.size
-    and given[position].evidence.effect_on(scale, policy) returns converted
+    and admit(given[position].evidence, scale, options) returns converted
     and identical(converted, effect)
 }
 
 // Whether the entry has the name of the study at its position, and the reason that it doesn't
 // convert.
-spec fn explains(given: [Study], entry: Excluded, scale: Scale, policy: ZeroCounts) -> Bool {
+spec fn explains(given: [Study], entry: Excluded, scale: Scale, options: Options) -> Bool {
   entry.position < given.size
     and entry.name == given[entry.position].name
-    and given[entry.position].evidence.effect_on(scale, policy) fails reason
+    and admit(given[entry.position].evidence, scale, options) fails reason
     and reason == entry.reason
 }

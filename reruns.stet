@@ -22,12 +22,12 @@ pub proof fn leaving_out_is_a_rerun(
   claim if pool(rest, scale, options) fails _ { analysis.weighted[index].without is none }
 
   spec position = analysis.weighted[index].position
-  spec effects = usable(given, scale, options.zero_counts)
-  usable_around(given, position, scale, options.zero_counts)
+  spec effects = usable(given, scale, options)
+  usable_around(given, position, scale, options)
   prove identical(analysis.weighted.map(study => study.effect), effects)
-  prove index == usable(given[..position], scale, options.zero_counts).size
-  prove usable(given[..position + 1], scale, options.zero_counts).size == index + 1
-  prove identical(usable(rest, scale, options.zero_counts), effects[..index] + effects[index + 1..])
+  prove index == usable(given[..position], scale, options).size
+  prove usable(given[..position + 1], scale, options).size == index + 1
+  prove identical(usable(rest, scale, options), effects[..index] + effects[index + 1..])
 }
 
 // An excluded study has no say in the pooled result, whatever its numbers are.
@@ -46,12 +46,9 @@ pub proof fn excluded_changes_nothing(
   claim if pool(rest, scale, options) returns rerun { identical(rerun.pooled, analysis.pooled) }
 
   spec position = analysis.excluded[index].position
-  usable_around(given, position, scale, options.zero_counts)
-  prove explains(given, analysis.excluded[index], scale, options.zero_counts)
-  prove identical(
-    usable(rest, scale, options.zero_counts),
-    usable(given, scale, options.zero_counts),
-  )
+  usable_around(given, position, scale, options)
+  prove explains(given, analysis.excluded[index], scale, options)
+  prove identical(usable(rest, scale, options), usable(given, scale, options))
 }
 
 // A study that's excluded, or has no subgroup, has no say in any comparison.
@@ -66,7 +63,7 @@ pub proof fn outsider_changes_no_comparison(
 ) {
   require leaves_out(given, position, rest)
   require given[position].subgroup is none
-    or given[position].evidence.effect_on(scale, options.zero_counts) fails _
+    or admit(given[position].evidence, scale, options) fails _
 
   claim if pool(given, scale, options) returns analysis
       and pool(rest, scale, options) returns rerun {
@@ -76,14 +73,13 @@ pub proof fn outsider_changes_no_comparison(
       and identical(rerun.difference(first, second), analysis.difference(first, second))
   }
 
-  spec policy = options.zero_counts
-  labeled_join(given[..position + 1], given[position + 1..], scale, policy)
-  labeled_join(given[..position], [given[position]], scale, policy)
-  labeled_join(given[..position], given[position + 1..], scale, policy)
+  labeled_join(given[..position + 1], given[position + 1..], scale, options)
+  labeled_join(given[..position], [given[position]], scale, options)
+  labeled_join(given[..position], given[position + 1..], scale, options)
 
   // This study adds nothing between the two halves.
-  prove labeled([given[position]], scale, policy).is_empty()
-  prove identical(labeled(rest, scale, policy), labeled(given, scale, policy))
+  prove labeled([given[position]], scale, options).is_empty()
+  prove identical(labeled(rest, scale, options), labeled(given, scale, options))
 }
 
 spec fn leaves_out(given: [Study], position: Size, rest: [Study]) -> Bool {
@@ -91,37 +87,37 @@ spec fn leaves_out(given: [Study], position: Size, rest: [Study]) -> Bool {
 }
 
 // Splits the usable effects at a study, with that study and without it.
-proof fn usable_around(given: [Study], position: Size, scale: Scale, policy: ZeroCounts) {
+proof fn usable_around(given: [Study], position: Size, scale: Scale, options: Options) {
   require position < given.size
 
   spec before = given[..position]
   spec after = given[position + 1..]
-  spec own = usable([given[position]], scale, policy)
+  spec own = usable([given[position]], scale, options)
   claim identical(
-    usable(given, scale, policy),
-    usable(before, scale, policy) + own + usable(after, scale, policy),
+    usable(given, scale, options),
+    usable(before, scale, options) + own + usable(after, scale, options),
   )
   claim identical(
-    usable(before + after, scale, policy),
-    usable(before, scale, policy) + usable(after, scale, policy),
+    usable(before + after, scale, options),
+    usable(before, scale, options) + usable(after, scale, options),
   )
 
   // Each study converts by itself, so the list can be cut on either side of this one, and rejoined.
-  usable_join(given[..position + 1], after, scale, policy)
-  usable_join(before, [given[position]], scale, policy)
-  usable_join(before, after, scale, policy)
+  usable_join(given[..position + 1], after, scale, options)
+  usable_join(before, [given[position]], scale, options)
+  usable_join(before, after, scale, options)
 }
 
-proof fn usable_join(first: [Study], second: [Study], scale: Scale, policy: ZeroCounts) {
+proof fn usable_join(first: [Study], second: [Study], scale: Scale, options: Options) {
   claim identical(
-    usable(first + second, scale, policy),
-    usable(first, scale, policy) + usable(second, scale, policy),
+    usable(first + second, scale, options),
+    usable(first, scale, options) + usable(second, scale, options),
   )
 }
 
-proof fn labeled_join(first: [Study], second: [Study], scale: Scale, policy: ZeroCounts) {
+proof fn labeled_join(first: [Study], second: [Study], scale: Scale, options: Options) {
   claim identical(
-    usable_with_labels(first + second, scale, policy),
-    usable_with_labels(first, scale, policy) + usable_with_labels(second, scale, policy),
+    usable_with_labels(first + second, scale, options),
+    usable_with_labels(first, scale, options) + usable_with_labels(second, scale, options),
   )
 }
