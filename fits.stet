@@ -1,6 +1,8 @@
 // Pools a set of effects that are already on one scale.
 import ./disagreement { Estimator, Heterogeneity }
+import ./mantel_haenszel
 import ./numerics/distributions { Degrees, Distribution }
+import ./scales { Scale }
 import ./studies { Effect, ZeroCounts }
 import ./weighting { Centered, Sums }
 
@@ -10,7 +12,18 @@ pub type PlannedError = F64 where it >= 0.0
 // Under `fixed`, every study measures the same true effect. Under `random`, each has its own, and
 // the pooled effect is their mean. `random_hartung_knapp` has the same weights as `random`, and
 // widens the interval because the variance between studies is itself only an estimate.
-pub type Model = fixed | random | random_hartung_knapp
+// `mantel_haenszel` is a fixed effect that's pooled from counts alone, and suits rare events.
+pub type Model = fixed | random | random_hartung_knapp | mantel_haenszel
+
+// Whether the model assumes one true effect.
+internal fn Model.is_fixed(self) -> Bool {
+  claim result == (self is :fixed | :mantel_haenszel)
+
+  match self {
+    :fixed | :mantel_haenszel => true
+    :random | :random_hartung_knapp => false
+  }
+}
 
 pub data Options {
   model: Model = :random,
@@ -29,26 +42,38 @@ pub data Fit {
   interval: Interval,
   // The two-sided p-value against no effect.
   p_value: F64,
-  // This is measured under either model, and is none for a single study.
+  // This is measured under every model, and is none for a single study.
   heterogeneity: Heterogeneity?,
   options: Options,
+  // The fraction of each study's recorded correction that a Mantel and Haenszel ratio used, because
+  // the counts all point one way. It's none if that ratio used the counts as given, and always
+  // for a risk difference and under the other models.
+  correction_fraction: F64? = none,
 }
 
 // No effect is 0 on every scale, and an interval includes its ends.
 pub fn Interval.includes_no_effect(self) -> Bool { @low <= 0.0 <= @high }
 
-pub fn fit(effects: [Effect], options: Options) -> Fit {
+pub fn fit(effects: [Effect], scale: Scale, options: Options) -> Fit {
   require not effects.is_empty()
 
   claim result.study_count == effects.size and identical(result.options, options)
   claim (result.heterogeneity is none) == (effects.size == 1)
   claim is_among(result.estimate, effects)
+    or (options.model is :mantel_haenszel
+      and scale is not :risk_difference
+      and any effect in effects { effect.correction is not none })
 
   centered = Centered(effects)
   heterogeneity = disagreement.measure(centered, options.estimator)
-  sums = centered.sums(modeled_variance(options.model, heterogeneity))
-  (standard_error, shape) = uncertainty(sums, effects.size, options.model)
-  estimate = kept_among(sums.mean, effects)
+  summary = if options.model is :mantel_haenszel {
+    by_counts(effects, scale)
+  } else {
+    sums = centered.sums(modeled_variance(options.model, heterogeneity))
+    by_precision(effects, sums, options.model)
+  }
+
+  Summary { estimate, standard_error, shape, correction_fraction } = summary
   Fit {
     study_count: effects.size,
     estimate,
@@ -57,6 +82,33 @@ pub fn fit(effects: [Effect], options: Options) -> Fit {
     p_value: shape.two_sided_p(estimate / standard_error),
     heterogeneity,
     options,
+    correction_fraction,
+  }
+}
+
+// A pooled effect, with the distribution of its error.
+type Summary { estimate: F64, standard_error: F64, shape: Distribution, correction_fraction: F64? }
+
+fn by_precision(effects: [Effect], sums: Sums, model: Model) -> Summary {
+  (standard_error, shape) = uncertainty(sums, effects.size, model)
+  Summary {
+    estimate: kept_among(sums.mean, effects),
+    standard_error,
+    shape,
+    correction_fraction: none,
+  }
+}
+
+fn by_counts(effects: [Effect], scale: Scale) -> Summary {
+  pooled = mantel_haenszel.pool(effects, scale)
+
+  // Corrections have pulled the studies' own ratios in, so the pooled one can rightly be past them.
+  is_free = scale is not :risk_difference and effects.any(effect => effect.correction is not none)
+  Summary {
+    estimate: if is_free { pooled.estimate } else { kept_among(pooled.estimate, effects) },
+    standard_error: pooled.standard_error,
+    shape: :normal,
+    correction_fraction: pooled.correction_fraction,
   }
 }
 
@@ -75,10 +127,10 @@ fn kept_among(mean: F64, effects: [Effect]) -> F64 {
 // Under random effects this is Higgins, Thompson and Spiegelhalter's interval, which is none for
 // fewer than three studies. A fixed effect assumes that the true effect doesn't vary at all.
 pub fn Fit.next_study(self, standard_error: PlannedError = 0.0) -> Interval? {
-  claim (result is none) == (@options.model is not :fixed and @study_count < 3)
+  claim (result is none) == (not @options.model.is_fixed() and @study_count < 3)
 
   shape: Distribution = match @options.model {
-    :fixed => :normal
+    :fixed | :mantel_haenszel => :normal
     :random | :random_hartung_knapp => :student(try Degrees.of(@study_count - 2))
   }
 
@@ -88,11 +140,13 @@ pub fn Fit.next_study(self, standard_error: PlannedError = 0.0) -> Interval? {
 }
 
 // Returns the share of the total weight that each of this fit's effects has.
-pub fn shares(pooled: Fit, effects: [Effect]) -> List<F64> {
+pub fn shares(pooled: Fit, effects: [Effect], scale: Scale) -> List<F64> {
   claim result.size == effects.size
-  claim every index, effect in effects {
-    identical(result[index], share_of(effect, effects, pooled))
+  claim if pooled.options.model is not :mantel_haenszel {
+    every index, effect in effects { identical(result[index], share_of(effect, effects, pooled)) }
   }
+
+  if pooled.options.model is :mantel_haenszel { return mantel_haenszel.shares(effects, scale) }
 
   tau_squared = modeled_variance(pooled.options.model, pooled.heterogeneity)
   weights = effects.map(effect => weighting.weight(effect, tau_squared))
@@ -107,7 +161,7 @@ pub fn shares(pooled: Fit, effects: [Effect]) -> List<F64> {
 fn modeled_variance(model: Model, heterogeneity: Heterogeneity?) -> F64 {
   measured = heterogeneity else return 0.0
   match model {
-    :fixed => 0.0
+    :fixed | :mantel_haenszel => 0.0
     :random | :random_hartung_knapp => measured.tau_squared
   }
 }
@@ -142,7 +196,7 @@ pub spec fn share_of(effect: Effect, effects: [Effect], pooled: Fit) -> F64 {
   precision(effect, pooled) / effects.map(each => precision(each, pooled)).sum()
 }
 
-// Every model but the fixed one adds the reported variance between studies to the study's own.
+// Both random models add the reported variance between studies to the study's own.
 spec fn precision(effect: Effect, pooled: Fit) -> F64 {
   between = if pooled.options.model is :fixed {
     0.0

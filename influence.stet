@@ -1,14 +1,15 @@
 // Repeats an analysis with a study left out, and decides whether that study settles the conclusion.
 import ./fits { Fit, Options }
+import ./scales { Scale }
 import ./studies { Effect }
 
 // Fits the model afresh, including the variance between studies. Returns none if nothing is left.
-pub fn fit_without(effects: [Effect], index: Size, options: Options) -> Fit? {
+pub fn fit_without(effects: [Effect], index: Size, scale: Scale, options: Options) -> Fit? {
   require index < effects.size
 
   claim (result is none) == (effects.size == 1)
   claim if result is some(repeated) {
-    identical(repeated, fits.fit(effects[..index] + effects[index + 1..], options))
+    identical(repeated, fits.fit(effects[..index] + effects[index + 1..], scale, options))
   }
 
   // This runs once for each study, and joining the halves with + would copy some effects twice.
@@ -16,7 +17,7 @@ pub fn fit_without(effects: [Effect], index: Size, options: Options) -> Fit? {
   rest.reserve(effects.size - 1)
   rest.extend(effects[..index])
   rest.extend(effects[index + 1..])
-  if rest.is_empty() { none } else { fits.fit(rest, options) }
+  if rest.is_empty() { none } else { fits.fit(rest, scale, options) }
 }
 
 pub fn is_decisive(pooled: Fit, without: Fit?) -> Bool {

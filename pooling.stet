@@ -158,14 +158,14 @@ pub fn pool(given: [Study], scale: Scale, options: Options = Options {}) -> Anal
 
   // Only the weighted studies are pooled, and each repeat leaves out just its own study.
   claim if succeeds {
-    identical(result.pooled, fits.fit(result.weighted.map(study => study.effect), options))
+    identical(result.pooled, fits.fit(result.weighted.map(study => study.effect), scale, options))
   }
 
   claim if succeeds {
     every index, study in result.weighted {
       identical(
         study.without,
-        influence.fit_without(result.weighted.map(each => each.effect), index, options),
+        influence.fit_without(result.weighted.map(each => each.effect), index, scale, options),
       )
     }
   }
@@ -178,7 +178,7 @@ pub fn pool(given: [Study], scale: Scale, options: Options = Options {}) -> Anal
   }
 
   // Each study has its own share of the weight, and the pooled effect isn't outside the estimates.
-  claim if succeeds {
+  claim if succeeds and options.model is not :mantel_haenszel {
     every study in result.weighted {
       identical(
         study.weight,
@@ -189,6 +189,9 @@ pub fn pool(given: [Study], scale: Scale, options: Options = Options {}) -> Anal
 
   claim if succeeds {
     fits.is_among(result.pooled.estimate, result.weighted.map(study => study.effect))
+      or (options.model is :mantel_haenszel
+        and scale is :log_odds_ratio | :log_risk_ratio
+        and any study in result.weighted { given[study.position].evidence.has_zero_count() })
   }
 
   // Each subgroup is listed once, and is the same model fitted to just its own weighted studies.
@@ -201,13 +204,16 @@ pub fn pool(given: [Study], scale: Scale, options: Options = Options {}) -> Anal
   claim if succeeds {
     every group in result.subgroups {
       not members_of(result.weighted, group.name).is_empty()
-        and identical(group.pooled, fits.fit(members_of(result.weighted, group.name), options))
+        and identical(
+          group.pooled,
+          fits.fit(members_of(result.weighted, group.name), scale, options),
+        )
     }
   }
 
   // The subgroups depend on nothing but the usable studies that have one.
   claim if succeeds {
-    identical(result.subgroups, subgroups.fit_each(labeled(given, scale, options), options))
+    identical(result.subgroups, subgroups.fit_each(labeled(given, scale, options), scale, options))
   }
 
   claim if succeeds {
@@ -221,26 +227,26 @@ pub fn pool(given: [Study], scale: Scale, options: Options = Options {}) -> Anal
   // Only a random model has a spare count, and it can't compare subgroups if that's 0.
   claim if succeeds {
     if result.within_subgroups is some(within) {
-      options.model is not :fixed and within.spare_count == spare_count(result)
+      not options.model.is_fixed() and within.spare_count == spare_count(result)
     } else {
-      options.model is :fixed or spare_count(result) == 0
+      options.model.is_fixed() or spare_count(result) == 0
     }
   }
 
   claim if succeeds {
     (result.between_subgroups is not none)
-      == (result.subgroups.size >= 2 and (options.model is :fixed or spare_count(result) > 0))
+      == (result.subgroups.size >= 2 and (options.model.is_fixed() or spare_count(result) > 0))
   }
 
   (accepted, excluded) = screen(given, scale, options)
   if accepted.is_empty() { fail NothingToPool { excluded } }
 
   effects = accepted.map(study => study.effect)
-  pooled = fits.fit(effects, options)
-  shares = fits.shares(pooled, effects)
+  pooled = fits.fit(effects, scale, options)
+  shares = fits.shares(pooled, effects, scale)
   weighted = List.filled_by(accepted.size, index => {
     position = accepted[index].position
-    without = influence.fit_without(effects, index, options)
+    without = influence.fit_without(effects, index, scale, options)
     Weighted {
       position,
       name: given[position].name,
@@ -256,7 +262,7 @@ pub fn pool(given: [Study], scale: Scale, options: Options = Options {}) -> Anal
     weighted.map(study => (study.subgroup, study.effect)),
     with_labels(given, accepted),
   )
-  groups = subgroups.fit_each(labeled_effects(weighted), options)
+  groups = subgroups.fit_each(labeled_effects(weighted), scale, options)
   Analysis {
     scale,
     pooled,
@@ -283,7 +289,7 @@ pub fn Analysis.difference(self, first: Str, second: Str) -> Difference? {
     == (first != second
       and @subgroups.any(group => group.name == first)
       and @subgroups.any(group => group.name == second)
-      and (@pooled.options.model is :fixed or @within_subgroups is not none))
+      and (@pooled.options.model.is_fixed() or @within_subgroups is not none))
   claim if result is some(found) {
     any a in @subgroups {
       any b in @subgroups {
@@ -365,7 +371,13 @@ fn screen(given: [Study], scale: Scale, options: Options) -> (List<Accepted>, Li
 // Returns the effect that the evidence has in this analysis, or fails with the reason to exclude
 // it.
 fn admit(evidence: Evidence, scale: Scale, options: Options) -> Effect fails Exclusion {
-  evidence.effect_on(scale, options.zero_counts)
+  is_refused = options.model is :mantel_haenszel and evidence is not :counts(_)
+  effect = evidence.effect_on(scale, options.zero_counts) catch reason {
+    fail if is_refused and reason is not :incompatible_scale { :needs_counts } else { reason }
+  }
+
+  if is_refused { fail :needs_counts }
+  effect
 }
 
 // The claims are written in terms of these definitions, which the code doesn't use.

@@ -38,6 +38,7 @@ pub type Exclusion =
   | only_events
   | zero_count
   | out_of_range
+  | needs_counts
 
 pub Exclusion is Shown {
   fn text(self) -> Text {
@@ -53,6 +54,7 @@ pub Exclusion is Shown {
       :only_events => "every subject had the event, so there's no ratio"
       :zero_count => "it has a count of zero, and corrections are turned off"
       :out_of_range => "its numbers are over 1e50, or its standard error is under 1e-50"
+      :needs_counts => "this model needs counts"
     }
   }
 }

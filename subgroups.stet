@@ -2,6 +2,7 @@
 import ./disagreement { QTest }
 import ./fits { Fit, Interval, Model, Options }
 import ./numerics/distributions { Degrees, Distribution, f_p }
+import ./scales { Scale }
 import ./studies { Effect }
 import ./weighting { Centered }
 
@@ -20,11 +21,11 @@ pub data Scatter {
 pub data Difference { estimate: F64, standard_error: F64, interval: Interval, p_value: F64 }
 
 // Takes each effect with its subgroup's name, and returns the subgroups in order of appearance.
-pub fn fit_each(members: [(Text, Effect)], options: Options) -> List<Subgroup> {
+pub fn fit_each(members: [(Text, Effect)], scale: Scale, options: Options) -> List<Subgroup> {
   claim every member in members { result.count(group => group.name == member.0) == 1 }
   claim every group in result {
     not effects_of(members, group.name).is_empty()
-      and identical(group.pooled, fits.fit(effects_of(members, group.name), options))
+      and identical(group.pooled, fits.fit(effects_of(members, group.name), scale, options))
   }
 
   claim result.sum(group => group.pooled.study_count) == members.size
@@ -34,17 +35,17 @@ pub fn fit_each(members: [(Text, Effect)], options: Options) -> List<Subgroup> {
   proof sum_by_groups(members, member => member.0, groups, _ => 1)
   groups.map((name, group) => Subgroup {
     name,
-    pooled: fits.fit(group.map(member => member.1), options),
+    pooled: fits.fit(group.map(member => member.1), scale, options),
   })
 }
 
 // Returns none under a fixed effect, where nothing varies, or if no subgroup has a second study.
 pub fn scatter_within(groups: [Subgroup], model: Model) -> Scatter? {
   spec spare = groups.sum(group => group.pooled.study_count) - groups.size
-  claim (result is none) == (model is :fixed or spare <= 0)
+  claim (result is none) == (model.is_fixed() or spare <= 0)
   claim if result is some(scatter) { scatter.spare_count == spare }
 
-  if model is :fixed { return none }
+  if model.is_fixed() { return none }
   spare_count = try Degrees.of(groups.sum(group => group.pooled.study_count - 1))
   total = groups.sum(group => F64(group.pooled.study_count - 1) * own_variance(group.pooled))
   Scatter { spare_count, common_variance: total / F64(spare_count) }
@@ -56,11 +57,11 @@ fn own_variance(pooled: Fit) -> F64 { pooled.heterogeneity?.tau_squared else 0.0
 // random model has no study to spare, since chance can't then be told from a real difference.
 pub fn compare(groups: [Subgroup], model: Model) -> QTest? {
   claim (result is none)
-    == (groups.size < 2 or (model is not :fixed and scatter_within(groups, model) is none))
+    == (groups.size < 2 or (not model.is_fixed() and scatter_within(groups, model) is none))
   claim if result is some(between) { between.degrees_of_freedom == groups.size - 1 }
 
   if groups.is_empty() { return none }
-  if model is :fixed { return q_test(groups, 0.0) }
+  if model.is_fixed() { return q_test(groups, 0.0) }
 
   scatter = try scatter_within(groups, model)
   QTest { q, degrees_of_freedom, .. } = try q_test(groups, scatter.common_variance)
@@ -80,7 +81,7 @@ fn q_test(groups: [Subgroup], common_variance: F64) -> QTest? {
 // The two fits mustn't share a study, since their errors are taken to be independent. The scatter
 // is that of all the analysis's subgroups, and a random model has no difference without one.
 pub fn difference(first: Fit, second: Fit, scatter: Scatter?, options: Options) -> Difference? {
-  (common_variance, shape) = if options.model is :fixed {
+  (common_variance, shape) = if options.model.is_fixed() {
     (0.0, Distribution.normal)
   } else {
     within = try scatter

@@ -1,7 +1,9 @@
 // What has to hold of every comparison of subgroups, whatever the formula is.
 import pooling { Estimator, Model, Options, Study, pool }
 import random
-import ./helpers { Drawn, Wild, from_drawn, from_wild, grams, in_grams }
+import ./helpers {
+  Drawn, ForEstimates, Wild, from_drawn, from_wild, grams, in_grams, models_for_estimates,
+}
 
 // Deals the studies into this many subgroups, which are named by number.
 fn dealt(given: [Study], count: Int) -> List<Study> {
@@ -27,16 +29,16 @@ fn expect_sound_comparisons(given: [Study], options: Options) {
   }
 }
 
-test "everyday studies give sound comparisons" (drawn: List<Drawn>, options: Options) {
+test "everyday studies give sound comparisons" (drawn: List<Drawn>, options: ForEstimates) {
   expect_sound_comparisons(dealt(from_drawn(drawn), each(2, 4)), options)
 }
 
-test "any mix of magnitudes gives sound comparisons" (drawn: List<Wild>, options: Options) {
+test "any mix of magnitudes gives sound comparisons" (drawn: List<Wild>, options: ForEstimates) {
   expect_sound_comparisons(dealt(from_wild(drawn), each(2, 4)), options)
 }
 
 test "the corners of the accepted range give sound comparisons" {
-  options = Options { model: each(Model.all), estimator: each(Estimator.all) }
+  options = Options { model: each(models_for_estimates), estimator: each(Estimator.all) }
   results = [(1e50, each(1e-50, 1e50)), (each(-1e50, 1e50), 1e-50), (each(0.0, 1e50), 1e-50)]
   given = dealt(in_grams(results), 2)
   expect pool(given, grams(), options).between_subgroups is not none
@@ -46,7 +48,7 @@ test "the corners of the accepted range give sound comparisons" {
 test "excluded and unlabeled studies have no say" (
   drawn: List<Drawn>,
   unlabeled: List<Wild>,
-  options: Options,
+  options: ForEstimates,
 ) {
   members = dealt(from_drawn(drawn), 3)
   if members.is_empty() { return }

@@ -1,6 +1,6 @@
 // How subgroups are compared under random effects, where a small one shows little of its variance.
 import pooling { Analysis, Difference, Interval, Model, Options, QTest, Study, pool }
-import ./helpers { grams, in_grams }
+import ./helpers { grams, in_grams, models_for_estimates }
 
 // Makes a study of each value, with a standard error of 0.1.
 fn subgroup(name: Str, values: [F64]) -> List<Study> {
@@ -42,7 +42,7 @@ test "the common variance weights each subgroup by its studies less one" {
 test "there's no common variance under a fixed effect, or with no study to spare" {
   expect pool(one_and_five(), grams(), Options { model: :fixed }).within_subgroups is none
   lone = subgroup("north", [0.8]) + subgroup("south", [0.1])
-  expect pool(lone, grams(), Options { model: each(Model.all) }).within_subgroups is none
+  expect pool(lone, grams(), Options { model: each(models_for_estimates) }).within_subgroups is none
 }
 
 test "a subgroup of one is compared as if it varied like the rest" {

@@ -1,16 +1,8 @@
 import pooling { Added, Arm, Correction, Effect, Options, Scale, Study, ZeroCounts, pool }
-import ./helpers { heterogeneity }
+import ./helpers { bcg_trials, heterogeneity, trial }
 
 const nothing = Added { treated: 0.0, control: 0.0 }
 const halves = Added { treated: 0.5, control: 0.5 }
-
-fn trial(treated: (Int, Int), control: (Int, Int)) -> Study {
-  Study.counts(
-    "trial",
-    Arm { events: treated.0, total: treated.1 },
-    Arm { events: control.0, total: control.1 },
-  )
-}
 
 // Fails with the reason if the study is excluded.
 fn effect(study: Study, scale: Scale, zero_counts: ZeroCounts = :proportional) -> Effect {
@@ -172,24 +164,8 @@ test "any counts agree with their record" (a: u8, b: u16, c: u16, d: u8, policy:
   expect_recorded_correction(Table { a, b, c, d }, each_count_scale(), policy)
 }
 
-// These are the trials of Colditz et al. (1994), and the results that R's metafor is known for.
+// These are the results that R's metafor is known for.
 test "the trials of the BCG vaccine give the published results" {
-  trials = [
-    trial((4, 123), (11, 139)),
-    trial((6, 306), (29, 303)),
-    trial((3, 231), (11, 220)),
-    trial((62, 13598), (248, 12867)),
-    trial((33, 5069), (47, 5808)),
-    trial((180, 1541), (372, 1451)),
-    trial((8, 2545), (10, 629)),
-    trial((505, 88391), (499, 88391)),
-    trial((29, 7499), (45, 7277)),
-    trial((17, 1716), (65, 1665)),
-    trial((186, 50634), (141, 27338)),
-    trial((5, 2498), (3, 2341)),
-    trial((27, 16913), (29, 17854)),
-  ]
-
   (options, estimate, low, high) = each(
     (Options { model: :fixed }, -0.4303, -0.5097, -0.3509),
     (Options {}, -0.7145, -1.0669, -0.3622),
@@ -197,7 +173,7 @@ test "the trials of the BCG vaccine give the published results" {
     (Options { model: :random_hartung_knapp }, -0.7145, -1.1084, -0.3206),
   )
 
-  analysis = pool(trials, :log_risk_ratio, options)
+  analysis = pool(bcg_trials(), :log_risk_ratio, options)
   expect analysis.pooled.estimate.round_to(4) == estimate
   expect analysis.pooled.interval.low.round_to(4) == low
   expect analysis.pooled.interval.high.round_to(4) == high

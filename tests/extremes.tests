@@ -1,5 +1,7 @@
 import pooling { Analysis, Estimator, Model, Options, Scale, Study, pool }
-import ./helpers { Wild, five_labs, from_wild, grams, heterogeneity, in_grams }
+import ./helpers {
+  ForEstimates, Wild, five_labs, from_wild, grams, heterogeneity, in_grams, models_for_estimates,
+}
 
 // Whether the reported weights are the ones behind the pooled effect. The last term allows for the
 // smallest float over the smallest weight, which is what a product that underflows can lose.
@@ -17,11 +19,18 @@ fn expect_sound_result(given: [Study], scale: Scale, options: Options) {
 
   pooled = analysis.pooled
   expect analysis.weighted.size + analysis.excluded.size == given.size
-  expect analysis.weighted.any(study => study.effect.value <= pooled.estimate)
-  expect analysis.weighted.any(study => study.effect.value >= pooled.estimate)
+
+  // A Mantel and Haenszel ratio isn't a mean of the estimates, and a zero can take it past them.
+  is_ratio_of_sums = options.model is :mantel_haenszel and scale is not :risk_difference
+  if not (is_ratio_of_sums
+      and analysis.weighted.any(study => study.effect.correction is not none)) {
+    expect analysis.weighted.any(study => study.effect.value <= pooled.estimate)
+    expect analysis.weighted.any(study => study.effect.value >= pooled.estimate)
+  }
+
   expect analysis.weighted.all(study => 0.0 < study.weight <= 1.0)
   expect analysis.weighted.sum(study => study.weight).is_near(1.0, 1e-12)
-  expect is_weighted_mean(analysis)
+  expect is_ratio_of_sums or is_weighted_mean(analysis)
   expect pooled.interval.low <= pooled.estimate <= pooled.interval.high
   expect (pooled.interval.high - pooled.interval.low).is_finite()
   expect pooled.standard_error > 0.0 and 0.0 <= pooled.p_value <= 1.0
@@ -33,7 +42,7 @@ fn expect_sound_result(given: [Study], scale: Scale, options: Options) {
   if analysis.between_subgroups is some(between) { expect 0.0 <= between.p_value <= 1.0 }
 }
 
-test "any floats give a sound result" (results: List<(F64, F64)>, options: Options) {
+test "any floats give a sound result" (results: List<(F64, F64)>, options: ForEstimates) {
   expect_sound_result(in_grams(results), grams(), options)
 }
 
@@ -44,12 +53,12 @@ test "any raw summaries give a sound result" (given: List<Study>, options: Optio
   expect_sound_result(given, scale, options)
 }
 
-test "any mix of magnitudes gives a sound result" (drawn: List<Wild>, options: Options) {
+test "any mix of magnitudes gives a sound result" (drawn: List<Wild>, options: ForEstimates) {
   expect_sound_result(from_wild(drawn), grams(), options)
 }
 
 test "the corners of the accepted range give a sound result" {
-  options = Options { model: each(Model.all), estimator: each(Estimator.all) }
+  options = Options { model: each(models_for_estimates), estimator: each(Estimator.all) }
   results = [(1e50, each(1e-50, 1e50)), (each(-1e50, 1e50), each(1e-50, 1e50)), (0.0, 1e-50)]
   expect pool(in_grams(results), grams(), options).excluded.is_empty()
   expect_sound_result(in_grams(results), grams(), options)
@@ -59,7 +68,7 @@ test "rounding among the smallest floats doesn't carry the pooled effect past th
   (size, standard_error) = each((2.6e-224, 1e50), (5e-324, 1.3))
   value = size * each(1.0, -1.0)
   given = in_grams([(0.0, standard_error)] + List.filled(12, (value, standard_error)))
-  expect_sound_result(given, grams(), Options { model: each(Model.all) })
+  expect_sound_result(given, grams(), Options { model: each(models_for_estimates) })
 }
 
 test "a study with nearly all the weight doesn't turn rounding into disagreement" {

@@ -1,4 +1,10 @@
-import pooling { Analysis, Heterogeneity, Interval, Scale, Study }
+import pooling { Analysis, Arm, Heterogeneity, Interval, Model, Options, Scale, Study }
+
+// Mantel and Haenszel's model excludes every estimate, so it has tests of its own, on counts.
+pub const models_for_estimates: List<Model> =
+  Model.all.filter(model => model is not :mantel_haenszel)
+
+pub type ForEstimates = Options where it.model is not :mantel_haenszel
 
 pub fn grams() -> Scale { :mean_difference("g") }
 
@@ -14,6 +20,34 @@ pub fn spans(interval: Interval, low: F64, high: F64) -> Bool {
 // The values that tests expect of these came from the textbook formulas, to 40 digits in mpmath.
 pub fn five_labs() -> List<Study> {
   in_grams([(0.1, 0.2), (0.9, 0.3), (0.35, 0.1), (-0.4, 0.5), (1.2, 0.25)])
+}
+
+// Takes each group's events and total.
+pub fn trial(treated: (Int, Int), control: (Int, Int)) -> Study {
+  Study.counts(
+    "trial",
+    Arm { events: treated.0, total: treated.1 },
+    Arm { events: control.0, total: control.1 },
+  )
+}
+
+// The trials of the BCG vaccine, from Colditz et al. (1994).
+pub fn bcg_trials() -> List<Study> {
+  [
+    trial((4, 123), (11, 139)),
+    trial((6, 306), (29, 303)),
+    trial((3, 231), (11, 220)),
+    trial((62, 13598), (248, 12867)),
+    trial((33, 5069), (47, 5808)),
+    trial((180, 1541), (372, 1451)),
+    trial((8, 2545), (10, 629)),
+    trial((505, 88391), (499, 88391)),
+    trial((29, 7499), (45, 7277)),
+    trial((17, 1716), (65, 1665)),
+    trial((186, 50634), (141, 27338)),
+    trial((5, 2498), (3, 2341)),
+    trial((27, 16913), (29, 17854)),
+  ]
 }
 
 pub fn heterogeneity(analysis: Analysis) -> Heterogeneity {

@@ -1,5 +1,5 @@
 import pooling { Fit, Options, Study, pool }
-import ./helpers { Drawn, five_labs, from_drawn, grams, in_grams, spans }
+import ./helpers { Drawn, ForEstimates, five_labs, from_drawn, grams, in_grams, spans }
 
 const fixed = Options { model: :fixed }
 
@@ -54,7 +54,10 @@ fn shows_effect(pooled: Fit?) -> Bool {
   pooled is some(fit) and (fit.interval.low > 0.0 or fit.interval.high < 0.0)
 }
 
-test "leaving a study out is the same as never passing it" (drawn: List<Drawn>, options: Options) {
+test "leaving a study out is the same as never passing it" (
+  drawn: List<Drawn>,
+  options: ForEstimates,
+) {
   if drawn.is_empty() { return }
 
   // The stray study puts the positions out of step with the indexes of the weighted studies.

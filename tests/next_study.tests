@@ -1,5 +1,5 @@
 import pooling { Fit, Interval, Options, pool }
-import ./helpers { Drawn, five_labs, from_drawn, grams, in_grams, spans }
+import ./helpers { Drawn, ForEstimates, five_labs, from_drawn, grams, in_grams, spans }
 
 fn range(pooled: Fit, standard_error: F64) -> Interval {
   pooled.next_study(standard_error) else panic("there are enough studies")
@@ -24,7 +24,10 @@ test "under a fixed effect, only the next study's own error widens the range" {
   expect spans(range(pooled, 4.0), -8.799819923, 10.799819923)
 }
 
-test "the range always covers the pooled effect's interval" (drawn: List<Drawn>, options: Options) {
+test "the range always covers the pooled effect's interval" (
+  drawn: List<Drawn>,
+  options: ForEstimates,
+) {
   if drawn.size < 3 { return }
   pooled = pool(from_drawn(drawn), grams(), options).pooled
   next = range(pooled, 0.0)

@@ -1,5 +1,7 @@
 import pooling { Options, Study, pool }
-import ./helpers { Drawn, five_labs, from_drawn, grams, heterogeneity, in_grams, spans }
+import ./helpers {
+  Drawn, ForEstimates, five_labs, from_drawn, grams, heterogeneity, in_grams, spans,
+}
 
 fn labeled(given: [Study], names: [Str]) -> List<Study> {
   List.filled_by(given.size, i => given[i].in_subgroup(names[i % names.size]))
@@ -43,7 +45,7 @@ test "subgroups are named letter for letter, and listed in order of appearance" 
 type Region = north | south | east
 data Placed { result: Drawn, region: Region?, is_stray: Bool }
 
-test "a subgroup is the same as its studies alone" (drawn: List<Placed>, options: Options) {
+test "a subgroup is the same as its studies alone" (drawn: List<Placed>, options: ForEstimates) {
   var given = from_drawn(drawn.map(study => study.result))
   for position, study in drawn {
     if study.is_stray {

@@ -3,7 +3,9 @@
 // does.
 import math { pi }
 import pooling { Analysis, Effect, Estimator, Fit, Interval, Model, Options, QTest, Study, pool }
-import ./helpers { Drawn, five_labs, from_drawn, grams, in_grams }
+import ./helpers {
+  Drawn, ForEstimates, five_labs, from_drawn, grams, in_grams, models_for_estimates,
+}
 
 type Percent = Int where 1 <= it <= 99
 type Places = Int where 2 <= it <= 300
@@ -212,7 +214,7 @@ fn expect_textbook(studies: [Study], options: Options) {
 
 test "one to five labs agree with the textbook, under every option" {
   options = Options {
-    model: each(Model.all),
+    model: each(models_for_estimates),
     estimator: each(Estimator.all),
     confidence: each(0.5, 0.9, 0.95, 0.999),
   }
@@ -220,7 +222,11 @@ test "one to five labs agree with the textbook, under every option" {
   expect_textbook(five_labs()[..each(1..=5)], options)
 }
 
-test "any studies agree with the textbook" (drawn: Several, options: Options, percent: Percent) {
+test "any studies agree with the textbook" (
+  drawn: Several,
+  options: ForEstimates,
+  percent: Percent,
+) {
   expect_textbook(from_drawn(drawn), Options { ..options, confidence: F64(percent) / 100.0 })
 }
 
@@ -229,7 +235,7 @@ test "an interval covers its confidence, however small" (percent: Percent, place
   confidence = F64.from_decimal(percent, -places)
   count = each(3, 4, 12)
   given = in_grams(List.filled(count, (0.0, 1.0)))
-  model = each(Model.all)
+  model = each(models_for_estimates)
   pooled = pool(given, grams(), Options { model, confidence }).pooled
   next = pooled.next_study() else panic("there are enough studies")
   own_degrees: Int? = if model is :random_hartung_knapp { count - 1 } else { none }

@@ -1,0 +1,180 @@
+// Worked examples of Mantel and Haenszel's model.
+import pooling { Added, Analysis, Fit, Options, Sample, Study, pool }
+import ./helpers { bcg_trials, heterogeneity, trial }
+
+const by_counts = Options { model: :mantel_haenszel }
+const with_halves = Options { ..by_counts, zero_counts: :half }
+
+fn named(name: Str, treated: (Int, Int), control: (Int, Int)) -> Study {
+  Study { ..trial(treated, control), name }
+}
+
+fn six_trials() -> List<Study> {
+  [
+    named("A", (6, 300), (0, 100)),
+    named("B", (9, 600), (1, 200)),
+    named("C", (4, 200), (1, 200)),
+    named("D", (0, 150), (1, 150)),
+    named("E", (7, 400), (0, 400)),
+    named("F", (0, 100), (0, 100)),
+  ]
+}
+
+fn three_trials() -> List<Study> {
+  [named("G", (0, 100), (4, 300)), named("H", (0, 200), (5, 200)), named("J", (1, 100), (3, 100))]
+}
+
+fn is_ratio(pooled: Fit, ratio: F64, standard_error: F64) -> Bool {
+  pooled.estimate.exp().round_to(5) == ratio and pooled.standard_error.round_to(5) == standard_error
+}
+
+// Returns the ratio, and the ends of its interval.
+fn ratios(pooled: Fit) -> List<F64> {
+  [pooled.estimate, pooled.interval.low, pooled.interval.high].map(value => value.exp().round_to(5))
+}
+
+fn weights(analysis: Analysis) -> List<F64> {
+  analysis.weighted.map(study => study.weight.round_to(5))
+}
+
+fn decisive_names(analysis: Analysis) -> List<Text> { analysis.decisive().map(study => study.name) }
+
+fn reasons(analysis: Analysis) -> List<Text> {
+  analysis.excluded.map(study => "{study.name} {study.reason.name}")
+}
+
+test "the six trials as odds are the same under either correction" {
+  analysis = pool(six_trials(), :log_odds_ratio, each(by_counts, with_halves))
+  expect reasons(analysis) == ["F no_events"]
+  expect is_ratio(analysis.pooled, 5.33839, 0.62349) and analysis.pooled.correction_fraction is none
+  expect ratios(analysis.pooled) == [5.33839, 1.57288, 18.11869]
+  expect analysis.pooled.p_value.round_to(5) == 0.00722
+  expect weights(analysis) == [0.08127, 0.33496, 0.24954, 0.14461, 0.18962]
+  expect decisive_names(analysis) == ["E"]
+  expect analysis.weighted[4].without is some(rest) and ratios(rest) == [3.31381, 0.91954, 11.94217]
+}
+
+test "each study's own estimate, and their disagreement, still follow the correction" {
+  (options, logarithm, added, q) = each(
+    (by_counts, 2.21738, Added { treated: 0.75, control: 0.25 }, 3.3487),
+    (with_halves, 1.48983, Added { treated: 0.5, control: 0.5 }, 3.1485),
+  )
+
+  analysis = pool(six_trials(), :log_odds_ratio, options)
+  expect analysis.weighted[0].effect.value.round_to(5) == logarithm
+  expect analysis.weighted[0].effect.correction?.for_estimate == added
+  expect heterogeneity(analysis).q_test.q.round_to(5) == q
+}
+
+test "the plain fixed effect still pools the corrected estimates" {
+  pooled = pool(six_trials(), :log_odds_ratio, Options { model: :fixed }).pooled
+  expect ratios(pooled)[0] == 3.53798 and pooled.correction_fraction is none
+}
+
+test "the six trials as risks" {
+  analysis = pool(six_trials(), :log_risk_ratio, by_counts)
+  expect is_ratio(analysis.pooled, 5.28571, 0.62031) and weights(analysis)[0] == 0.08108
+}
+
+test "the six trials as a risk difference" {
+  analysis = pool(six_trials(), :risk_difference, by_counts)
+  expect analysis.weighted.size == 6 and weights(analysis)[5] == 0.07692
+  expect analysis.pooled.estimate.round_to(7) == 0.0115385
+  expect analysis.pooled.standard_error.round_to(7) == 0.003673
+  expect decisive_names(analysis).is_empty()
+}
+
+test "a study that isn't given as counts is excluded, and counts are excluded as ever" {
+  others = [
+    Study.estimate("published", :log_odds_ratio, 0.4, 0.2),
+    Study.estimate("exact", :log_odds_ratio, 0.4, 0.0),
+    Study.correlation("correlation", 0.5, 100),
+  ]
+
+  options = Options { ..by_counts, zero_counts: :exclude }
+  analysis = pool(six_trials() + others, :log_odds_ratio, options)
+  expect reasons(analysis) == [
+    "A zero_count",
+    "D zero_count",
+    "E zero_count",
+    "F no_events",
+    "published needs_counts",
+    "exact needs_counts",
+    "correlation incompatible_scale",
+  ]
+
+  expect is_ratio(analysis.pooled, 3.44151, 0.77563)
+}
+
+test "on a scale that counts can't be put on, there's nothing to pool" {
+  sample = Sample { mean: 1.0, standard_deviation: 1.0, size: each(1, 9) }
+  (study, scale): (Study, pooling.Scale) = each(
+    (Study.correlation("", 0.5, 100), :fisher_z),
+    (Study.means("", "g", sample, sample), :mean_difference("g")),
+  )
+
+  _ = pool([study, trial((1, 9), (2, 9))], scale, by_counts) catch failure {
+    expect failure.excluded.map(entry => entry.reason) == [:needs_counts, :incompatible_scale]
+    expect "{failure}" == "every study was excluded, the first because this model needs counts"
+    return
+  }
+
+  panic("a study without counts was pooled")
+}
+
+test "a result without a study settles for itself whether it's corrected" {
+  analysis = pool(three_trials(), :log_odds_ratio, by_counts)
+  expect ratios(analysis.pooled) == [0.09729, 0.0118, 0.80187]
+  expect analysis.pooled.correction_fraction is none
+  expect decisive_names(analysis) == ["H", "J"]
+
+  rest = analysis.weighted[2].without else panic("two studies are left")
+  expect rest.correction_fraction == 0.5 and is_ratio(rest, 0.05765, 1.67843)
+  expect rest == pool(three_trials()[..2], :log_odds_ratio, by_counts).pooled
+}
+
+test "with zeros, the pooled ratio can lie past every study's own" {
+  analysis = pool(three_trials()[..2], :log_odds_ratio, by_counts)
+  expect is_ratio(analysis.pooled, 0.05765, 1.67843) and weights(analysis) == [0.3628, 0.6372]
+  expect analysis.weighted.map(study => study.effect.value.exp().round_to(5)) == [0.15579, 0.08864]
+  expect is_ratio(pool(three_trials()[..2], :log_odds_ratio, with_halves).pooled, 0.08317, 1.43733)
+}
+
+test "a lone study with a zero gets all of its correction" {
+  analysis = pool([trial((3, 3), (500, 1000))], :log_risk_ratio, by_counts)
+  expect analysis.pooled.correction_fraction == 1.0 and is_ratio(analysis.pooled, 1.99801, 0.19161)
+
+  own = analysis.weighted[0].effect
+  expect own.value.exp().round_to(5) == 1.99801 and own.standard_error.round_to(5) == 0.19161
+}
+
+test "each subgroup settles its own correction, and they're compared as fixed effects" {
+  given = six_trials().map(study => {
+    study.in_subgroup(if "AEF".contains(study.name) { "north" } else { "south" })
+  })
+
+  analysis = pool(given, :log_odds_ratio, by_counts)
+  expect analysis.pooled == pool(six_trials(), :log_odds_ratio, by_counts).pooled
+
+  [north, south] = analysis.subgroups else panic("there are two subgroups")
+  expect north.pooled.correction_fraction == 0.5 and is_ratio(north.pooled, 24.31003, 1.6692)
+  expect south.pooled.correction_fraction is none and is_ratio(south.pooled, 2.44613, 0.66778)
+
+  between = analysis.between_subgroups else panic("two subgroups can be compared")
+  expect between.q.round_to(5) == 1.63154 and between.p_value.round_to(5) == 0.20149
+
+  difference = analysis.difference("north", "south") else panic("both are subgroups")
+  expect difference.estimate.round_to(5) == 2.29638
+  expect difference.standard_error.round_to(5) == 1.79782
+  expect analysis.within_subgroups is none
+}
+
+test "the trials of the BCG vaccine, which have no zero" {
+  expect ratios(pool(bcg_trials(), :log_odds_ratio, by_counts).pooled) == [0.62287, 0.57477, 0.675]
+  expect ratios(pool(bcg_trials(), :log_risk_ratio, by_counts).pooled)
+    == [0.63527, 0.58813, 0.68618]
+
+  difference = pool(bcg_trials(), :risk_difference, by_counts).pooled
+  expect difference.estimate.round_to(7) == -0.0032882
+  expect difference.standard_error.round_to(7) == 0.0002845
+}
