@@ -1,0 +1,169 @@
+// What has to hold of Mantel and Haenszel's model for any counts, whatever the formulas are.
+import pooling { Analysis, Effect, Fit, Options, Scale, Study, pool }
+import random
+import ./helpers { trial }
+
+const by_counts = Options { model: :mantel_haenszel }
+const with_halves = Options { ..by_counts, zero_counts: :half }
+
+// A count is from 0 to 4e18, so that a group's two counts still fit in an Int.
+type Digit = Int where 0 <= it <= 4
+type Places = Int where 0 <= it <= 18
+data Count { digit: Digit, places: Places }
+data Drawn { a: Count, b: Count, c: Count, d: Count }
+
+fn Count.value(self) -> Int { @digit * 10.pow(@places) }
+
+fn from_cells(a: Int, b: Int, c: Int, d: Int) -> Study { trial((a, a + b), (c, c + d)) }
+
+fn Drawn.study(self) -> Study { from_cells(@a.value(), @b.value(), @c.value(), @d.value()) }
+
+// Deals the studies into two subgroups.
+fn from_drawn(drawn: [Drawn]) -> List<Study> {
+  List.filled_by(drawn.size, i => drawn[i].study().in_subgroup("{i % 2}"))
+}
+
+fn each_scale() -> Scale { each(:log_odds_ratio, :log_risk_ratio, :risk_difference) }
+
+fn each_ratio() -> Scale { each(:log_odds_ratio, :log_risk_ratio) }
+
+fn each_corner() -> Study {
+  most = Int.max_value()
+  arms = [(0, 1), (1, 1), (1, 2), (0, most), (1, most), (most - 1, most), (most, most)]
+  trial(each(arms), each(arms))
+}
+
+fn expect_sound_fit(pooled: Fit, effects: [Effect], scale: Scale) {
+  expect pooled.estimate.is_finite() and pooled.standard_error.is_finite()
+  expect pooled.standard_error > 0.0 and 0.0 <= pooled.p_value <= 1.0
+  expect pooled.interval.low <= pooled.estimate <= pooled.interval.high
+  if scale is :risk_difference or effects.all(effect => effect.correction is none) {
+    expect pooled.correction_fraction is none
+    expect effects.any(effect => effect.value <= pooled.estimate)
+    expect effects.any(effect => effect.value >= pooled.estimate)
+  }
+}
+
+fn expect_sound(given: [Study], scale: Scale, options: Options) {
+  analysis = pool(given, scale, options) catch _ { return }
+  effects = analysis.weighted.map(study => study.effect)
+  expect_sound_fit(analysis.pooled, effects, scale)
+  expect analysis.weighted.all(study => 0.0 < study.weight <= 1.0)
+  expect analysis.weighted.sum(study => study.weight).is_near(1.0, 1e-12)
+  for i, study in analysis.weighted {
+    if study.without is some(rest) {
+      expect_sound_fit(rest, effects[..i] + effects[i + 1..], scale)
+    }
+  }
+
+  first = analysis.subgroups.first() else return
+  between = analysis.between_subgroups else return
+  second = analysis.subgroups[1]
+  got = analysis.difference(first.name, second.name) else panic("there's a test")
+  expect got.standard_error >= first.pooled.standard_error.hypot(second.pooled.standard_error)
+  expect got.p_value.is_near(between.p_value, 1e-10 * between.p_value + 1e-320)
+}
+
+test "counts of any size give a sound result" (drawn: List<Drawn>) {
+  expect_sound(from_drawn(drawn.first_items(12)), each_scale(), each(by_counts, with_halves))
+}
+
+test "the smallest and largest counts give a sound result, in any pair" {
+  given = [each_corner().in_subgroup("first"), each_corner().in_subgroup("second")]
+  expect_sound(given, each_scale(), by_counts)
+}
+
+fn weights(analysis: Analysis) -> List<F64> { analysis.weighted.map(study => study.weight) }
+
+fn expect_same_unless_corrected(first: Fit, second: Fit) {
+  expect first.correction_fraction == second.correction_fraction
+  if first.correction_fraction is none {
+    expect first.estimate == second.estimate and first.interval == second.interval
+  }
+}
+
+test "a ratio that isn't corrected is the same under both corrections" (drawn: List<Drawn>) {
+  given = from_drawn(drawn.first_items(12))
+  scale = each_ratio()
+  first = pool(given, scale, by_counts) catch _ { return }
+  second = pool(given, scale, with_halves)
+  expect_same_unless_corrected(first.pooled, second.pooled)
+  expect first.pooled.correction_fraction is not none or weights(first) == weights(second)
+  for i, study in first.weighted {
+    if study.without is some(rest) and second.weighted[i].without is some(other) {
+      expect_same_unless_corrected(rest, other)
+    }
+  }
+
+  for i, group in first.subgroups {
+    expect_same_unless_corrected(group.pooled, second.subgroups[i].pooled)
+  }
+}
+
+// An estimate near 0 is the difference of two nearly equal numbers, so it can lose more than its
+// last digits. That has to be tiny beside its standard error too.
+fn expect_own_result(study: Study, scale: Scale, options: Options) {
+  analysis = pool([study], scale, options) catch _ { return }
+  Effect { value, standard_error, .. } = analysis.weighted[0].effect
+  rounding = 1e-12 * value.abs() + min(1e-13, 1e-5 * standard_error)
+  expect analysis.pooled.estimate.is_near(value, rounding)
+  expect analysis.pooled.standard_error.is_near(standard_error, 1e-12 * standard_error)
+  expect weights(analysis) == [1.0]
+}
+
+test "a lone study's result is its own" (drawn: Drawn) {
+  expect_own_result(drawn.study(), each_scale(), each(by_counts, with_halves))
+}
+
+test "a lone study's result is its own, for the smallest and largest counts" {
+  expect_own_result(each_corner(), each_scale(), each(by_counts, with_halves))
+}
+
+test "a risk ratio that's within rounding of 1 keeps its effect" {
+  size = 10.pow(18)
+  given = List.filled(each(1, 3), trial((size, size), (size - 50, size)))
+  pooled = pool(given, :log_risk_ratio, by_counts).pooled
+  expect pooled.estimate.is_near(5e-17, 1e-25) and pooled.interval.low > 0.0
+}
+
+test "the default correction never turns studies that agree around" (drawn: List<Drawn>) {
+  given = drawn.map(study => from_cells(study.a.digit + 1, study.b.value(), 0, study.d.value() + 1))
+  if given.is_empty() { return }
+  pooled = pool(given, each_ratio(), by_counts).pooled
+  expect pooled.correction_fraction == 1.0 / F64(given.size) and pooled.estimate > 0.0
+}
+
+// Thirty trials, each of 300 treated subjects and 100 controls, whose risk is 0.5%.
+fn rare_trials(edit rng: random.Rng, odds_ratio: F64) -> List<Study> {
+  odds = odds_ratio * 0.005 / 0.995
+  List.filled_by(30, _ => trial(arm(edit rng, odds / (1.0 + odds), 300), arm(edit rng, 0.005, 100)))
+}
+
+fn arm(edit rng: random.Rng, risk: F64, size: Int) -> (Int, Int) {
+  var events = 0
+  for _ in 0..size {
+    if rng.float() < risk { events += 1 }
+  }
+
+  (events, size)
+}
+
+test "with rare events, a true odds ratio of 2 comes out near 2" {
+  var rng = random.new(1), total = 0.0
+  for _ in 0..300 {
+    total += pool(rare_trials(edit rng, 2.0), :log_odds_ratio, by_counts).pooled.estimate
+  }
+
+  expect 1.9 <= (total / 300.0).exp() <= 2.15
+}
+
+test "with rare events and no true effect, a risk difference seldom shows one" {
+  var rng = random.new(1), alarms = 0
+  for _ in 0..300 {
+    if pool(rare_trials(edit rng, 1.0), :risk_difference, by_counts).pooled.p_value < 0.05 {
+      alarms += 1
+    }
+  }
+
+  expect F64(alarms) / 300.0 <= 0.05
+}
