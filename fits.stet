@@ -64,6 +64,15 @@ pub fn fit(effects: [Effect], scale: Scale, options: Options) -> Fit {
       and scale is not :risk_difference
       and any effect in effects { effect.correction is not none })
 
+  // A result is corrected exactly when it's a ratio of counts that all point one way.
+  claim if options.model is :mantel_haenszel
+      and scale is not :risk_difference
+      and mantel_haenszel.points_one_way(effects) {
+    identical(result.correction_fraction, some(1.0 / F64(effects.size)))
+  } else {
+    result.correction_fraction is none
+  }
+
   centered = Centered(effects)
   heterogeneity = disagreement.measure(centered, options.estimator)
   summary = if options.model is :mantel_haenszel {

@@ -45,6 +45,8 @@ fn counts_of(effect: Effect) -> Counts {
 // correction between them, since a whole one each would pull the ratio in more as studies are
 // added.
 fn correction_fraction(effects: [Effect]) -> F64? {
+  claim (result is not none) == points_one_way(effects)
+
   is_one_way = effects.all(effect => not can_rise(counts_of(effect)))
     or effects.all(effect => not can_fall(counts_of(effect)))
   if is_one_way { 1.0 / F64(effects.size) } else { none }
@@ -135,4 +137,18 @@ fn difference_shares(effects: [Effect]) -> List<F64> {
 
   total = weights.sum()
   weights.map(weight => weight / total)
+}
+
+// The claims are written in terms of this definition, which the code doesn't use.
+
+// Whether ad is 0 in every study, or bc is. No accepted count is negative.
+pub spec fn points_one_way(effects: [Effect]) -> Bool {
+  (every effect in effects {
+    effect.counts is some(Counts { treated, control })
+      and (treated.events <= 0 or control.total - control.events <= 0)
+  })
+    or every effect in effects {
+      effect.counts is some(Counts { treated, control })
+        and (treated.total - treated.events <= 0 or control.events <= 0)
+    }
 }

@@ -5,6 +5,7 @@ pub module
 import ./disagreement
 import ./fits
 import ./influence
+import ./mantel_haenszel
 import ./numerics/distributions
 import ./scales
 import ./studies
@@ -143,6 +144,13 @@ pub fn pool(given: [Study], scale: Scale, options: Options = Options {}) -> Anal
     }
   }
 
+  // Mantel and Haenszel's model weights only counts, and has them as they were given.
+  claim if succeeds and options.model is :mantel_haenszel {
+    every study in result.weighted {
+      given[study.position].evidence is :counts(counts) and study.effect.counts == counts
+    }
+  }
+
   // The weighted effects depend on nothing but the usable studies. reruns.stet builds on this.
   claim if succeeds {
     identical(result.weighted.map(study => study.effect), usable(given, scale, options))
@@ -187,6 +195,14 @@ pub fn pool(given: [Study], scale: Scale, options: Options = Options {}) -> Anal
     }
   }
 
+  claim if succeeds and options.model is :mantel_haenszel {
+    identical(
+      result.weighted.map(study => study.weight),
+      mantel_haenszel.shares(result.weighted.map(study => study.effect), scale),
+    )
+  }
+
+  // Only a ratio of that model can be outside, and only where a study has a zero.
   claim if succeeds {
     fits.is_among(result.pooled.estimate, result.weighted.map(study => study.effect))
       or (options.model is :mantel_haenszel
@@ -371,6 +387,15 @@ fn screen(given: [Study], scale: Scale, options: Options) -> (List<Accepted>, Li
 // Returns the effect that the evidence has in this analysis, or fails with the reason to exclude
 // it.
 fn admit(evidence: Evidence, scale: Scale, options: Options) -> Effect fails Exclusion {
+  // Only an incompatible scale comes before the need for counts, and nothing else is changed.
+  claim if options.model is :mantel_haenszel and evidence is not :counts(_) {
+    if evidence.is_compatible(scale) { fails :needs_counts } else { fails :incompatible_scale }
+  } else if evidence.effect_on(scale, options.zero_counts) returns plain {
+    succeeds and identical(result, plain)
+  } else {
+    evidence.effect_on(scale, options.zero_counts) fails plain and fails reason and reason == plain
+  }
+
   is_refused = options.model is :mantel_haenszel and evidence is not :counts(_)
   effect = evidence.effect_on(scale, options.zero_counts) catch reason {
     fail if is_refused and reason is not :incompatible_scale { :needs_counts } else { reason }
