@@ -192,12 +192,42 @@ pub fn interval_around(center: F64, error: F64, shape: Distribution, confidence:
   Interval { low: center - margin, high: center + margin }
 }
 
+// A ratio that isn't corrected takes no notice of how the studies' own estimates were.
+pub proof fn corrections_are_unused(
+  first: [Effect],
+  second: [Effect],
+  scale: Scale,
+  options: Options,
+  other: Options,
+) {
+  require options.model is :mantel_haenszel and other.model is :mantel_haenszel
+  require identical(options.confidence, other.confidence)
+  require scale is not :risk_difference and not first.is_empty()
+  require mantel_haenszel.have_same_counts(first, second)
+    and not mantel_haenszel.points_one_way(first)
+  require every index in 0..first.size { differ_only_by_correction(first[index], second[index]) }
+
+  claim if fit(first, scale, options) returns a and fit(second, scale, other) returns b {
+    identical(a.estimate, b.estimate) and identical(a.interval, b.interval)
+  }
+
+  mantel_haenszel.counts_decide(first, second, scale)
+  prove identical(first, second)
+    or (first.any(effect => effect.correction is not none)
+      and second.any(effect => effect.correction is not none))
+}
+
 // The claims are written in terms of these definitions, which the code doesn't use.
 
 // Whether the estimate is neither below all of the effects nor above them all. A NaN is neither.
 pub spec fn is_among(estimate: F64, effects: [Effect]) -> Bool {
   (any effect in effects { not (estimate < effect.value) })
     and any effect in effects { not (estimate > effect.value) }
+}
+
+pub spec fn differ_only_by_correction(one: Effect, other: Effect) -> Bool {
+  one.counts == other.counts
+    and (identical(one, other) or (one.correction is not none and other.correction is not none))
 }
 
 // An effect's precision, over the total of all the effects' precisions.

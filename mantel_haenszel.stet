@@ -139,7 +139,27 @@ fn difference_shares(effects: [Effect]) -> List<F64> {
   weights.map(weight => weight / total)
 }
 
-// The claims are written in terms of this definition, which the code doesn't use.
+// A ratio that isn't corrected depends on nothing but the counts.
+pub proof fn counts_decide(first: [Effect], second: [Effect], scale: Scale) {
+  require scale is not :risk_difference and have_same_counts(first, second)
+  require not points_one_way(first)
+
+  claim not points_one_way(second)
+  claim if pool(first, scale) returns one and pool(second, scale) returns other {
+    identical(one, other)
+  }
+
+  claim if shares(first, scale) returns one and shares(second, scale) returns other {
+    identical(one, other)
+  }
+}
+
+// The claims are written in terms of these definitions, which the code doesn't use.
+
+pub spec fn have_same_counts(first: [Effect], second: [Effect]) -> Bool {
+  first.size == second.size
+    and every index in 0..first.size { first[index].counts == second[index].counts }
+}
 
 // Whether ad is 0 in every study, or bc is. No accepted count is negative.
 pub spec fn points_one_way(effects: [Effect]) -> Bool {
