@@ -168,9 +168,11 @@ proof fn usable_around(given: [Study], position: Size, scale: Scale, options: Op
     usable(before, scale, options) + usable(after, scale, options),
   )
 
-  // Each study converts by itself, so the list can be cut on either side of this one, and rejoined.
+  // Each study converts by itself, so the list can be cut on either side of this one.
   usable_join(given[..position + 1], after, scale, options)
   usable_join(before, [given[position]], scale, options)
+
+  // The two sides are then joined without it.
   usable_join(before, after, scale, options)
 }
 
