@@ -133,10 +133,12 @@ test "the default correction never turns studies that agree around" (drawn: List
   expect pooled.correction_fraction == 1.0 / F64(given.size) and pooled.estimate > 0.0
 }
 
-// Thirty trials, each of 300 treated subjects and 100 controls, whose risk is 0.5%.
+// Thirty trials, each of 600 treated subjects and 200 controls, whose risk is 0.5%. Here the plain
+// fixed effect turns an odds ratio of 2 into 1.45, and 25% of its risk differences are false
+// alarms.
 fn rare_trials(edit rng: random.Rng, odds_ratio: F64) -> List<Study> {
   odds = odds_ratio * 0.005 / 0.995
-  List.filled_by(30, _ => trial(arm(edit rng, odds / (1.0 + odds), 300), arm(edit rng, 0.005, 100)))
+  List.filled_by(30, _ => trial(arm(edit rng, odds / (1.0 + odds), 600), arm(edit rng, 0.005, 200)))
 }
 
 fn arm(edit rng: random.Rng, risk: F64, size: Int) -> (Int, Int) {
