@@ -46,7 +46,7 @@ Pass them as in `pooling.pool(studies, scale, pooling.Options { model: :fixed })
 
 | Option | Values |
 |-|-|
-| `model` | `:random`, `:fixed`, or `:random_hartung_knapp`, whose wider interval is safer with few studies |
+| `model` | `:random`, `:fixed`, `:random_hartung_knapp`, whose wider interval is safer with few studies, or `:mantel_haenszel`, for counts of rare events |
 | `estimator` | `:reml`, `:der_simonian_laird` or `:paule_mandel`, for the variance between studies |
 | `confidence` | 0.95, or any number between 0 and 1 |
 | `zero_counts` | `:proportional` adds each group's share of the subjects to its counts, and never gives a smaller standard error than `:half`, which adds 0.5. `:exclude` leaves the study out |
@@ -59,9 +59,10 @@ To match programs that always add 0.5, choose `:half`. It differs from the defau
 | In the `Analysis` | What it holds |
 |-|-|
 | `pooled` | The `estimate`, `standard_error`, `interval` and `p_value` |
+| `pooled.correction_fraction` | The fraction of each study's correction that a Mantel and Haenszel ratio used. It's none if that ratio wasn't corrected, and for every other result |
 | `pooled.heterogeneity` | Cochran's `q_test`, `i_squared` (from Q) and `tau_squared`. It's none for one study |
 | `pooled.next_study()` | The range for the next study's true effect, or with `next_study(standard_error)`, for its estimate. Random effects need three studies. A fixed effect assumes that the true effect never varies |
-| `weighted` | Each study's `effect`, with any `effect.correction`, its `weight`, the result `without` it, and `is_decisive` |
+| `weighted` | Each study's `effect`, with any `effect.counts` and `effect.correction`, its `weight`, the result `without` it, and `is_decisive` |
 | `decisive()` | Just the decisive studies |
 | `excluded` | Each other study, with its `reason` |
 | `subgroups`, `between_subgroups`, `difference(a, b)` | Each subgroup's own result, the test of whether they differ, and one less another |
@@ -70,6 +71,32 @@ To match programs that always add 0.5, choose `:half`. It differs from the defau
 Under Hartung and Knapp's model, one study keeps its own interval, which can be narrower than that of two. So two studies that agree can both be decisive: two that each report 3 with a standard error of 1 include no effect together, though neither does alone.
 
 The model is fitted again without each study, so the time grows with the square of their count. With the defaults, 1,000 studies took 0.2 seconds, and 10,000 took 22.
+
+## Rare events
+Choose `Options { model: :mantel_haenszel }` when you have counts, and the event is so rare that many studies have a zero. The other models weight each study's corrected estimate, which then bends the answer. In 5,000 simulations of 30 trials, each of 600 treated subjects and 200 controls whose risk is 0.5%:
+
+| | `:mantel_haenszel` | `:fixed` |
+|-|-:|-:|
+| A true odds ratio of 2 comes out as | 2.03 | 1.45 |
+| Risk differences that show an effect when there's none | 3% | 25% |
+
+**It assumes one true effect.** Disagreement is still measured, from the studies' own estimates, but it doesn't widen the interval. Wherever this page says "a fixed effect", that includes this model.
+
+It pools odds ratios, risk ratios and risk differences. A study that isn't given as counts is excluded with `:needs_counts`, unless it's on an incompatible scale. Counts are excluded as under the other models, so `zero_counts: :exclude` still leaves out a study with a zero. Each study's own `effect` is the same too.
+
+Say that a of n treated subjects had the event and b didn't, c of m controls had it and d didn't, and N is n + m. A ratio is the sum of the studies' tops over the sum of their bottoms, from the uncorrected counts:
+
+| Ratio | Top | Bottom | The variance of its logarithm |
+|-|-|-|-|
+| Odds | ad/N | bc/N | Robins, Breslow and Greenland's |
+| Risks | am/N | cn/N | The sum of (a·n·d + c·m·b)/N², over the product of the two sums |
+
+Where a study has a zero count, the pooled ratio may lie outside the studies' own estimates, since corrections have pulled those in.
+
+**Three rules differ from other programs:**
+- **A study's weight** in a ratio is the mean of its share of the tops and its share of the bottoms. Others show only the second, which can be 0.
+- **When the counts all point one way,** so that ad is 0 in every study or bc is, either ratio is corrected. Each of the k studies gets 1/k of its recorded correction, and `correction_fraction` is 1/k. The estimate and weights use the amounts recorded for the estimate, and the standard error uses its own. The whole, each result `without` a study and each subgroup settle that from their own studies. A ratio that isn't corrected is the same under `:proportional` and `:half`.
+- **A risk difference's variance** is the sum of each squared share of the weight times that study's own squared standard error. The difference is the mean of the studies' own, weighted by nm/N, and is never corrected.
 
 ## Comparing subgroups
 Under a fixed effect, the test is chi-squared and a difference is normal, from the standard errors that the subgroups report.
@@ -107,9 +134,12 @@ For every call of `pool` that returns or fails:
 - `pool` fails exactly when no study is usable, and the failure gives each study its own reason.
 - A study is weighted only on a scale and in a unit that it's compatible with, and an estimate is used just as it was given. An excluded study has no say in the pooled result.
 - A study that has one of the faults in `Exclusion`, such as more events than subjects, is never weighted, and the reason given for a study is true of it. The exception is that the proof lets any counts, means or correlation be refused as out of range. That those in range aren't is only tested.
+- Mantel and Haenszel's model weights only counts, and has them as they were given. Any other study is excluded as `:needs_counts`, unless its scale is incompatible. Counts get the same effect or the same reason as under the other models.
 - A weighted study has a correction on record exactly when it has a count of zero, and under `:exclude` no such study is weighted. That the recorded amounts are the ones that were added is only tested.
-- A study's weight is its share of the total precision, counting the reported variance between studies under both random models and not under `:fixed`. That the pooled effect is the mean by those weights is only tested.
-- The pooled effect is never below the smallest estimate or above the largest, because it's clamped to them. That it's never NaN, and that the clamp only undoes rounding, are only tested.
+- A result has a `correction_fraction` exactly when it's a Mantel and Haenszel ratio whose counts all point one way, and that's 1 over its number of studies. That this fraction is what was added is only tested.
+- A Mantel and Haenszel ratio that isn't corrected has exactly the same estimate, interval and weights under `:proportional` and `:half`, provided that both weight the same studies. That they do is only tested.
+- Under `:fixed` and both random models, a study's weight is its share of the total precision, counting the reported variance between studies under the random ones alone. That the pooled effect is the mean by those weights is only tested, and so are Mantel and Haenszel's weights.
+- The pooled effect is never below the smallest estimate or above the largest, because it's clamped to them. The exception is a Mantel and Haenszel ratio in which a weighted study has a zero count. That it's never NaN, and that the clamp only undoes rounding, are only tested.
 - The result without a study is what `pool` gives for the other studies, and is none if that call fails.
 - A study is marked decisive exactly when leaving it out changes whether the interval includes no effect. With no study left, no effect counts as included. `decisive()` lists all of those studies, and no others.
 - Each subgroup that has a weighted study is listed once, and is fitted to just those studies, with the analysis's options.
@@ -122,7 +152,8 @@ The proofs say which studies and options go into each fit, but not that a fit's 
 
 ## What's only tested
 The arithmetic is only tested: conversions, the sizes of corrections, the variance between studies, the pooled effect, intervals, p-values, the range for the next study, the common variance and the comparisons of subgroups. So are the order of the subgroups, and that `Study.estimate` and its like keep what they're given.
-- tests/textbook.tests checks the numbers of an analysis against separately written formulas, for generated studies under every model and estimator, at confidences from 1% to 99.9%. tests/counts.tests and studies.tests do the same for conversions, and work each corrected effect out again from its record.
+- tests/textbook.tests checks the numbers of an analysis against separately written formulas, for generated studies under `:fixed` and both random models, with every estimator, at confidences from 1% to 99.9%. tests/counts.tests and studies.tests do the same for conversions, and work each corrected effect out again from its record.
+- tests/rare_textbook.tests checks Mantel and Haenszel's model in the same way, on generated counts. For counts up to the largest Int, tests/rare_rules.tests checks that its effect and standard error are finite, that its weights are above 0 and add up to 1, and that a lone study's result is its own. Seeded simulations test its bias and its false alarms.
 - That the test and the difference of two subgroups give the same p-value, and that a difference's standard error is never below what the reported ones give, are tested on generated studies from 1e-50 to 1e50. A seeded simulation tests how often small subgroups that vary alike are wrongly said to differ.
 - Critical values are tested at confidences from 1e-300 to the last float below 1. Counts and correlations are tested with up to 1e18 subjects, and Hedges' g in units from the smallest float to 1e301.
 - Other tests compare with values worked out in high precision, and with the well-known results for the BCG vaccine trials.
@@ -130,4 +161,4 @@ The arithmetic is only tested: conversions, the sizes of corrections, the varian
 - That `:reml` finds the likelihood's highest peak is tested against a grid of variances. Its search rests on a bound that's argued in disagreement.stet and isn't proved, and it can't see a peak that's within 0.16% of a dip, in total variance.
 
 ## What's checked at run time
-A confidence that isn't between 0 and 1 is a panic, and so is a negative or NaN standard error for `next_study`. The searches for a variance and for a t or F probability check that they found an answer, and panic if they didn't. No input is known to cause that.
+A confidence that isn't between 0 and 1 is a panic, and so is a negative or NaN standard error for `next_study`. The searches for a variance and for a t or F probability check that they found an answer, and panic if they didn't. Mantel and Haenszel's model checks that each study has its counts, and a correction where one is needed. No input is known to cause that.
