@@ -159,13 +159,15 @@ test "with rare events, a true odds ratio of 2 comes out near 2" {
   expect 1.9 <= (total / 300.0).exp() <= 2.15
 }
 
+// The true rate is 3.5%, and it takes this many runs to measure that to within 1%.
 test "with rare events and no true effect, a risk difference seldom shows one" {
+  set_time_limit(120s)
   var rng = random.new(1), alarms = 0
-  for _ in 0..300 {
+  for _ in 0..2000 {
     if pool(rare_trials(edit rng, 1.0), :risk_difference, by_counts).pooled.p_value < 0.05 {
       alarms += 1
     }
   }
 
-  expect F64(alarms) / 300.0 <= 0.05
+  expect F64(alarms) / 2000.0 <= 0.05
 }
