@@ -1,7 +1,7 @@
 # Notes
 
 ## Open questions
-None.
+- What should a cap do when a result has too few studies to meet it, such as three under a cap of 0.3? The ticket would give each study exactly the cap, but then the weights wouldn't add up to 1, against rule 6. So that result uses 1/k for its k studies, which weights them equally, and each is then above the cap that was asked for. Refusing instead would let one small subgroup stop a whole analysis.
 
 ## Rules that must always hold
 1. Every study that I pass is either weighted or excluded with a reason. None is lost, and none is counted twice.
@@ -16,6 +16,9 @@ None.
 10. A Mantel and Haenszel ratio that isn't reported as corrected has the same estimate, interval and weights whichever of the two corrections I choose.
 11. Under Mantel and Haenszel's model, for any counts that are accepted, the pooled effect and its standard error are finite, and every weight is above 0.
 12. Under that model, a lone study's result is its own estimate and standard error, apart from rounding.
+13. A result in which no study is above the cap is exactly what it would be with no cap.
+14. A cap never leaves a more precise study with less weight than a less precise one.
+15. A cap never makes a pooled effect's standard error smaller, apart from rounding.
 
 ## Other rules
 - Names are only labels. Two studies with the same name are both weighted, and are told apart by position.
@@ -49,3 +52,9 @@ None.
   - If ad is 0 in each of a result's k studies, or bc is, either ratio gives each study 1/k of its recorded correction, and says so. The estimate and weights use the amounts recorded for the estimate, and the standard error uses its own. The whole, each result without a study and each subgroup settle that from their own studies.
   - A risk difference is the mean of the studies' own, weighted by nm/N, and is never corrected. Its variance is the sum of each squared share times that study's own squared standard error.
   - Intervals, p-values, decisive studies, the range for the next study and comparisons of subgroups are as under a fixed effect.
+- The cap is the largest share of the weight that one study may have. It's above 0 and at most 1, which is the default. Mantel and Haenszel's model takes no notice of it, and caps none. Under the others:
+  - A study above the cap gets exactly the cap, and its excess goes to the uncapped studies in proportion to their weights, until none is above it.
+  - A study exactly at the cap isn't capped, even if rounding puts it just over. Among k studies, that allows for 4k times the float's epsilon, as a fraction of the cap.
+  - The pooled effect is the mean by those weights. Its variance is the sum of each squared weight times that study's variance, including any that the model allows between studies. Disagreement and Hartung and Knapp's factor come from before the cap.
+  - The whole, each result without a study and each subgroup are capped from their own studies, and each says how many it capped. Subgroups aren't capped against each other when they're compared.
+  - A cap below 1/k acts as 1/k. The least precise studies then end exactly at it, so they don't count as capped. A lone study, or studies that are equally precise, are never capped.
