@@ -1,10 +1,11 @@
 // Pools a set of effects that are already on one scale.
+import ./capping { Cap, Capped }
 import ./disagreement { Estimator, Heterogeneity }
 import ./mantel_haenszel
 import ./numerics/distributions { Degrees, Distribution }
 import ./scales { Scale }
 import ./studies { Effect, ZeroCounts }
-import ./weighting { Centered, Sums }
+import ./weighting { Centered, Mean }
 
 pub type Confidence = F64 where 0.0 < it < 1.0
 pub type PlannedError = F64 where it >= 0.0
@@ -30,6 +31,9 @@ pub data Options {
   estimator: Estimator = :reml,
   confidence: Confidence = 0.95,
   zero_counts: ZeroCounts = :proportional,
+  // The largest share of the weight that one study may have. A result with too few studies to meet
+  // it weights them equally. Mantel and Haenszel's model takes no notice of it.
+  cap: Cap = 1.0,
 }
 
 pub data Interval { low: F64, high: F64 }
@@ -49,6 +53,8 @@ pub data Fit {
   // the counts all point one way. It's none if that ratio used the counts as given, and always
   // for a risk difference and under the other models.
   correction_fraction: F64? = none,
+  // How many of this result's studies had their weight cut by the cap.
+  capped_count: Size = 0,
 }
 
 // No effect is 0 on every scale, and an interval includes its ends.
@@ -78,11 +84,10 @@ pub fn fit(effects: [Effect], scale: Scale, options: Options) -> Fit {
   summary = if options.model is :mantel_haenszel {
     by_counts(effects, scale)
   } else {
-    sums = centered.sums(modeled_variance(options.model, heterogeneity))
-    by_precision(effects, sums, options.model)
+    by_precision(effects, centered, modeled_variance(options.model, heterogeneity), options)
   }
 
-  Summary { estimate, standard_error, shape, correction_fraction } = summary
+  Summary { estimate, standard_error, shape, correction_fraction, capped_count } = summary
   Fit {
     study_count: effects.size,
     estimate,
@@ -92,19 +97,40 @@ pub fn fit(effects: [Effect], scale: Scale, options: Options) -> Fit {
     heterogeneity,
     options,
     correction_fraction,
+    capped_count,
   }
 }
 
 // A pooled effect, with the distribution of its error.
-type Summary { estimate: F64, standard_error: F64, shape: Distribution, correction_fraction: F64? }
+type Summary {
+  estimate: F64,
+  standard_error: F64,
+  shape: Distribution,
+  correction_fraction: F64?,
+  capped_count: Size,
+}
 
-fn by_precision(effects: [Effect], sums: Sums, model: Model) -> Summary {
-  (standard_error, shape) = uncertainty(sums, effects.size, model)
+fn by_precision(
+  effects: [Effect],
+  centered: Centered,
+  tau_squared: F64,
+  options: Options,
+) -> Summary {
+  sums = centered.sums(tau_squared)
+  capped = cap_shares(effects, tau_squared, options.cap)
+  mean = if capped is some(found) {
+    centered.mean_by(found.shares, tau_squared)
+  } else {
+    Mean { value: sums.mean, variance: 1.0 / sums.weight }
+  }
+
+  (standard_error, shape) = uncertainty(mean.variance, sums.q, effects.size, options.model)
   Summary {
-    estimate: kept_among(sums.mean, effects),
+    estimate: kept_among(mean.value, effects),
     standard_error,
     shape,
     correction_fraction: none,
+    capped_count: capped?.count else 0,
   }
 }
 
@@ -118,6 +144,7 @@ fn by_counts(effects: [Effect], scale: Scale) -> Summary {
     standard_error: pooled.standard_error,
     shape: :normal,
     correction_fraction: pooled.correction_fraction,
+    capped_count: 0,
   }
 }
 
@@ -158,12 +185,21 @@ pub fn shares(pooled: Fit, effects: [Effect], scale: Scale) -> List<F64> {
   if pooled.options.model is :mantel_haenszel { return mantel_haenszel.shares(effects, scale) }
 
   tau_squared = modeled_variance(pooled.options.model, pooled.heterogeneity)
-  weights = effects.map(effect => weighting.weight(effect, tau_squared))
-  prove identical(weights, effects.map(each => precision(each, pooled)))
-  total = weights.sum()
-  prove identical(total, effects.map(each => precision(each, pooled)).sum())
+  cap_shares(effects, tau_squared, pooled.options.cap)?.shares
+    else plain_shares(effects, tau_squared)
+}
 
+fn plain_shares(effects: [Effect], tau_squared: F64) -> List<F64> {
+  weights = effects.map(effect => weighting.weight(effect, tau_squared))
+  total = weights.sum()
   weights.map(weight => weight / total)
+}
+
+// Returns none if no study is capped.
+fn cap_shares(effects: [Effect], tau_squared: F64, cap: Cap) -> Capped? {
+  // No share is above 1, and working them out for every fit would slow the default down.
+  if cap == 1.0 { return none }
+  capping.apply(plain_shares(effects, tau_squared), cap)
 }
 
 // Returns the variance between studies that the weights allow for.
@@ -175,12 +211,12 @@ fn modeled_variance(model: Model, heterogeneity: Heterogeneity?) -> F64 {
   }
 }
 
-// Returns the pooled effect's standard error, and the distribution of its error.
-fn uncertainty(sums: Sums, study_count: Size, model: Model) -> (F64, Distribution) {
-  variance = 1.0 / sums.weight
+// Returns the pooled effect's standard error, and the distribution of its error. Hartung and
+// Knapp's factor comes from q, which is by the weights from before any cap.
+fn uncertainty(variance: F64, q: F64, study_count: Size, model: Model) -> (F64, Distribution) {
   if model is :random_hartung_knapp and Degrees.of(study_count - 1) is some(degrees) {
     // Without the floor of 1, studies that happened to agree would give an interval of no width.
-    inflation = max(sums.q / F64(degrees), 1.0)
+    inflation = max(q / F64(degrees), 1.0)
     return ((variance * inflation).sqrt(), :student(degrees))
   }
 

@@ -2,6 +2,7 @@
 
 pub module
 
+import ./capping
 import ./disagreement
 import ./fits
 import ./influence
@@ -33,6 +34,7 @@ pub type Model = fits.Model
 pub type Estimator = disagreement.Estimator
 pub type ZeroCounts = studies.ZeroCounts
 pub type Confidence = fits.Confidence
+pub type Cap = capping.Cap
 
 pub type Fit = fits.Fit
 pub type PlannedError = fits.PlannedError
@@ -66,7 +68,7 @@ pub data Weighted {
   name: Text,
   subgroup: Text?,
   effect: Effect,
-  // Its share of the total weight, from 0 to 1.
+  // Its share of the total weight after any cap, from 0 to 1.
   weight: F64,
   // The analysis repeated without this study, or none if it's the only one.
   without: Fit?,

@@ -19,6 +19,8 @@ pub data Sums {
   spare_weight: F64,
 }
 
+pub data Mean { value: F64, variance: F64 }
+
 pub fn weight(effect: Effect, tau_squared: F64) -> F64 {
   1.0 / (effect.standard_error * effect.standard_error + tau_squared)
 }
@@ -58,4 +60,16 @@ pub fn Centered.sums(self, tau_squared: F64) -> Sums {
 
   spare_weight = 2.0 * pairs / total
   Sums { mean: @center + mean_offset, weight: total, q, q_decline, spare_weight }
+}
+
+// Returns the mean by any shares of the weight that add up to 1.
+pub fn Centered.mean_by(self, shares: [F64], tau_squared: F64) -> Mean {
+  var offset = 0.0, variance = 0.0
+  for index, point in @points {
+    share = shares[index]
+    offset += share * point.offset
+    variance += share * share * (point.variance + tau_squared)
+  }
+
+  Mean { value: @center + offset, variance }
 }

@@ -3,6 +3,7 @@ import pooling { Estimator, Model, Options, Study, pool }
 import random
 import ./helpers {
   Drawn, ForEstimates, Wild, from_drawn, from_wild, grams, in_grams, models_for_estimates,
+  with_and_without_cap,
 }
 
 // Deals the studies into this many subgroups, which are named by number.
@@ -30,11 +31,11 @@ fn expect_sound_comparisons(given: [Study], options: Options) {
 }
 
 test "everyday studies give sound comparisons" (drawn: List<Drawn>, options: ForEstimates) {
-  expect_sound_comparisons(dealt(from_drawn(drawn), each(2, 4)), options)
+  expect_sound_comparisons(dealt(from_drawn(drawn), each(2, 4)), with_and_without_cap(options))
 }
 
 test "any mix of magnitudes gives sound comparisons" (drawn: List<Wild>, options: ForEstimates) {
-  expect_sound_comparisons(dealt(from_wild(drawn), each(2, 4)), options)
+  expect_sound_comparisons(dealt(from_wild(drawn), each(2, 4)), with_and_without_cap(options))
 }
 
 test "the corners of the accepted range give sound comparisons" {
@@ -48,8 +49,9 @@ test "the corners of the accepted range give sound comparisons" {
 test "excluded and unlabeled studies have no say" (
   drawn: List<Drawn>,
   unlabeled: List<Wild>,
-  options: ForEstimates,
+  chosen: ForEstimates,
 ) {
+  options = with_and_without_cap(chosen)
   members = dealt(from_drawn(drawn), 3)
   if members.is_empty() { return }
   excluded = dealt(in_grams(List.filled(4, (9.0, 0.0))), 4).reversed()

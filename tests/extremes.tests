@@ -1,6 +1,7 @@
 import pooling { Analysis, Estimator, Model, Options, Scale, Study, pool }
 import ./helpers {
   ForEstimates, Wild, five_labs, from_wild, grams, heterogeneity, in_grams, models_for_estimates,
+  with_and_without_cap,
 }
 
 // Whether the reported weights are the ones behind the pooled effect. The last term allows for the
@@ -43,22 +44,27 @@ fn expect_sound_result(given: [Study], scale: Scale, options: Options) {
 }
 
 test "any floats give a sound result" (results: List<(F64, F64)>, options: ForEstimates) {
-  expect_sound_result(in_grams(results), grams(), options)
+  expect_sound_result(in_grams(results), grams(), with_and_without_cap(options))
 }
 
 test "any raw summaries give a sound result" (given: List<Study>, options: Options) {
   scale: Scale = each(
     :log_odds_ratio, :log_risk_ratio, :risk_difference, :standardized_mean_difference, :fisher_z,
   )
-  expect_sound_result(given, scale, options)
+  expect_sound_result(given, scale, with_and_without_cap(options))
 }
 
 test "any mix of magnitudes gives a sound result" (drawn: List<Wild>, options: ForEstimates) {
-  expect_sound_result(from_wild(drawn), grams(), options)
+  expect_sound_result(from_wild(drawn), grams(), with_and_without_cap(options))
 }
 
 test "the corners of the accepted range give a sound result" {
-  options = Options { model: each(models_for_estimates), estimator: each(Estimator.all) }
+  options = Options {
+    model: each(models_for_estimates),
+    estimator: each(Estimator.all),
+    cap: each(1.0, 0.5, 0.4, 5e-324),
+  }
+
   results = [(1e50, each(1e-50, 1e50)), (each(-1e50, 1e50), each(1e-50, 1e50)), (0.0, 1e-50)]
   expect pool(in_grams(results), grams(), options).excluded.is_empty()
   expect_sound_result(in_grams(results), grams(), options)

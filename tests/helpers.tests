@@ -6,6 +6,11 @@ pub const models_for_estimates: List<Model> =
 
 pub type ForEstimates = Options where it.model is not :mantel_haenszel
 
+// Generated options nearly always have a cap, so this tries them without it too.
+pub fn with_and_without_cap(options: Options) -> Options {
+  Options { ..options, cap: each(options.cap, 1.0) }
+}
+
 pub fn grams() -> Scale { :mean_difference("g") }
 
 // Makes a study in grams from each estimate and standard error, named by its position.

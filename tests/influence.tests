@@ -1,5 +1,7 @@
 import pooling { Fit, Options, Study, pool }
-import ./helpers { Drawn, ForEstimates, five_labs, from_drawn, grams, in_grams, spans }
+import ./helpers {
+  Drawn, ForEstimates, five_labs, from_drawn, grams, in_grams, spans, with_and_without_cap,
+}
 
 const fixed = Options { model: :fixed }
 
@@ -56,8 +58,9 @@ fn shows_effect(pooled: Fit?) -> Bool {
 
 test "leaving a study out is the same as never passing it" (
   drawn: List<Drawn>,
-  options: ForEstimates,
+  chosen: ForEstimates,
 ) {
+  options = with_and_without_cap(chosen)
   if drawn.is_empty() { return }
 
   // The stray study puts the positions out of step with the indexes of the weighted studies.

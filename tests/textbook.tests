@@ -68,6 +68,27 @@ fn weigh(effects: [Effect], between: F64) -> Weighing {
   Weighing { weights, mean, q }
 }
 
+data Sharing { shares: List<F64>, capped_count: Int }
+
+// Caps one study at a time, and hands its excess to those that are still uncapped.
+fn share_out(weights: [F64], cap: F64) -> Sharing {
+  count = weights.size
+  if cap * F64(count) <= 1.0 {
+    capped_count = weights.count(weight => weight != weights.min())
+    return Sharing { shares: List.filled(count, 1.0 / F64(count)), capped_count }
+  }
+
+  var shares = weights.map(weight => weight / weights.sum()), open = List.filled_by(count, i => i)
+  while open.find_where(i => shares[i] > cap + 1e-15) is some(at) {
+    heavy = open.remove(at)
+    excess = replace(edit shares[heavy], cap) - cap
+    total = open.sum(i => shares[i])
+    for i in open { shares[i] += excess * shares[i] / total }
+  }
+
+  Sharing { shares, capped_count: count - open.size }
+}
+
 fn expect_interval(got: Interval, center: F64, error: F64, degrees: Int?, confidence: F64) {
   expect agrees(coverage((got.high - center) / error, degrees), confidence)
   expect agrees(coverage((center - got.low) / error, degrees), confidence)
@@ -115,10 +136,15 @@ fn expect_fit(got: Fit, effects: [Effect], options: Options) {
     expect_variance(measured.tau_squared, effects, options.estimator)
   }
 
-  Weighing { weights, mean, q } = weigh(effects, modeled(got, options))
+  Weighing { weights, q, .. } = weigh(effects, modeled(got, options))
+  Sharing { shares, capped_count } = share_out(weights, options.cap)
+  expect got.capped_count == capped_count
+
+  mean = List.filled_by(count, i => shares[i] * effects[i].value).sum()
+  variance = List.filled_by(count, i => shares[i].powi(2) / weights[i]).sum()
   is_widened = options.model is :random_hartung_knapp and count > 1
   inflation = if is_widened { max(q / F64(count - 1), 1.0) } else { 1.0 }
-  error = (inflation / weights.sum()).sqrt()
+  error = (inflation * variance).sqrt()
   degrees: Int? = if is_widened { count - 1 } else { none }
   expect agrees(got.estimate, mean) and agrees(got.standard_error, error)
   expect agrees(got.p_value, 1.0 - coverage(mean.abs() / error, degrees))
@@ -199,8 +225,9 @@ fn expect_textbook(studies: [Study], options: Options) {
   expect_fit(analysis.pooled, effects, options)
 
   weights = weigh(effects, modeled(analysis.pooled, options)).weights
+  shares = share_out(weights, options.cap).shares
   for i, study in analysis.weighted {
-    expect agrees(study.weight, weights[i] / weights.sum())
+    expect agrees(study.weight, shares[i])
     if study.without is some(rest) { expect_fit(rest, effects[..i] + effects[i + 1..], options) }
   }
 
@@ -217,6 +244,7 @@ test "one to five labs agree with the textbook, under every option" {
     model: each(models_for_estimates),
     estimator: each(Estimator.all),
     confidence: each(0.5, 0.9, 0.95, 0.999),
+    cap: each(1.0, 0.5, 0.22),
   }
 
   expect_textbook(five_labs()[..each(1..=5)], options)
@@ -226,8 +254,10 @@ test "any studies agree with the textbook" (
   drawn: Several,
   options: ForEstimates,
   percent: Percent,
+  cap_percent: Percent,
 ) {
-  expect_textbook(from_drawn(drawn), Options { ..options, confidence: F64(percent) / 100.0 })
+  cap = each(1.0, options.cap, F64(cap_percent) / 100.0)
+  expect_textbook(from_drawn(drawn), Options { ..options, confidence: F64(percent) / 100.0, cap })
 }
 
 // Every estimate is 0, so that even the narrowest interval keeps its digits.
@@ -249,6 +279,11 @@ test "an interval covers its confidence, however small" (percent: Percent, place
 test "a hundred studies agree with the textbook" {
   drawn =
     List.filled_by(100, i => Drawn { tenths: i8(i * 7 % 23 - 8), error_step: u8(i * 13 % 90 + 50) })
-  options = Options { model: :random_hartung_knapp, estimator: each(Estimator.all) }
+  options = Options {
+    model: :random_hartung_knapp,
+    estimator: each(Estimator.all),
+    cap: each(1.0, 0.013),
+  }
+
   expect_textbook(from_drawn(drawn), options)
 }
