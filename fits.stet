@@ -79,6 +79,12 @@ pub fn fit(effects: [Effect], scale: Scale, options: Options) -> Fit {
     result.correction_fraction is none
   }
 
+  claim if has_nothing_to_cap(effects, result) { result.capped_count == 0 }
+
+  claim if options.model is not :mantel_haenszel {
+    result.capped_count == (cap_shares(effects, added_variance(result), options.cap)?.count else 0)
+  }
+
   centered = Centered(effects)
   heterogeneity = disagreement.measure(centered, options.estimator)
   summary = if options.model is :mantel_haenszel {
@@ -179,24 +185,42 @@ pub fn Fit.next_study(self, standard_error: PlannedError = 0.0) -> Interval? {
 pub fn shares(pooled: Fit, effects: [Effect], scale: Scale) -> List<F64> {
   claim result.size == effects.size
   claim if pooled.options.model is not :mantel_haenszel {
-    every index, effect in effects { identical(result[index], share_of(effect, effects, pooled)) }
+    if cap_shares(effects, added_variance(pooled), pooled.options.cap) is some(capped) {
+      capped.count > 0
+        and every share in result { capping.is_within(share, pooled.options.cap, effects.size) }
+    } else {
+      every index, effect in effects { identical(result[index], share_of(effect, effects, pooled)) }
+    }
   }
 
   if pooled.options.model is :mantel_haenszel { return mantel_haenszel.shares(effects, scale) }
 
   tau_squared = modeled_variance(pooled.options.model, pooled.heterogeneity)
+  prove identical(tau_squared, added_variance(pooled))
   cap_shares(effects, tau_squared, pooled.options.cap)?.shares
     else plain_shares(effects, tau_squared)
 }
 
 fn plain_shares(effects: [Effect], tau_squared: F64) -> List<F64> {
+  claim result.size == effects.size
+  claim every index, effect in effects {
+    identical(result[index], share_of_precision(effect, effects, tau_squared))
+  }
+
   weights = effects.map(effect => weighting.weight(effect, tau_squared))
+  prove identical(weights, effects.map(each => precision(each, tau_squared)))
   total = weights.sum()
+  prove identical(total, effects.map(each => precision(each, tau_squared)).sum())
+
   weights.map(weight => weight / total)
 }
 
 // Returns none if no study is capped.
 fn cap_shares(effects: [Effect], tau_squared: F64, cap: Cap) -> Capped? {
+  claim if cap == 1.0 or plain_shares(effects, tau_squared).all(share => share <= cap) {
+    result is none
+  }
+
   // No share is above 1, and working them out for every fit would slow the default down.
   if cap == 1.0 { return none }
   capping.apply(plain_shares(effects, tau_squared), cap)
@@ -253,6 +277,17 @@ pub proof fn corrections_are_unused(
       and second.any(effect => effect.correction is not none))
 }
 
+// A result in which no study was capped is the one that there would be with no cap.
+pub proof fn idle_cap_changes_nothing(effects: [Effect], scale: Scale, options: Options) {
+  require not effects.is_empty()
+
+  claim if fit(effects, scale, options) returns got
+      and got.capped_count == 0
+      and fit(effects, scale, Options { ..options, cap: 1.0 }) returns plain {
+    identical(got, Fit { ..plain, options })
+  }
+}
+
 // The claims are written in terms of these definitions, which the code doesn't use.
 
 // Whether the estimate is neither below all of the effects nor above them all. A NaN is neither.
@@ -266,18 +301,27 @@ pub spec fn differ_only_by_correction(one: Effect, other: Effect) -> Bool {
     and (identical(one, other) or (one.correction is not none and other.correction is not none))
 }
 
-// An effect's precision, over the total of all the effects' precisions.
+pub spec fn has_nothing_to_cap(effects: [Effect], pooled: Fit) -> Bool {
+  pooled.options.model is :mantel_haenszel
+    or pooled.options.cap == 1.0
+    or every effect in effects { share_of(effect, effects, pooled) <= pooled.options.cap }
+}
+
+// An effect's share of the weight before any cap.
 pub spec fn share_of(effect: Effect, effects: [Effect], pooled: Fit) -> F64 {
-  precision(effect, pooled) / effects.map(each => precision(each, pooled)).sum()
+  share_of_precision(effect, effects, added_variance(pooled))
+}
+
+// An effect's precision, over the total of all the effects' precisions.
+spec fn share_of_precision(effect: Effect, effects: [Effect], between: F64) -> F64 {
+  precision(effect, between) / effects.map(each => precision(each, between)).sum()
+}
+
+spec fn precision(effect: Effect, between: F64) -> F64 {
+  1.0 / (effect.standard_error * effect.standard_error + between)
 }
 
 // Both random models add the reported variance between studies to the study's own.
-spec fn precision(effect: Effect, pooled: Fit) -> F64 {
-  between = if pooled.options.model is :fixed {
-    0.0
-  } else {
-    pooled.heterogeneity?.tau_squared else 0.0
-  }
-
-  1.0 / (effect.standard_error * effect.standard_error + between)
+spec fn added_variance(pooled: Fit) -> F64 {
+  if pooled.options.model is :fixed { 0.0 } else { pooled.heterogeneity?.tau_squared else 0.0 }
 }

@@ -187,8 +187,21 @@ pub fn pool(given: [Study], scale: Scale, options: Options = Options {}) -> Anal
     }
   }
 
-  // Each study has its own share of the weight, and the pooled effect isn't outside the estimates.
-  claim if succeeds and options.model is not :mantel_haenszel {
+  // Studies are capped only if one is above the cap. None is then left above it, unless an equal
+  // share would be.
+  claim if succeeds
+      and fits.has_nothing_to_cap(result.weighted.map(study => study.effect), result.pooled) {
+    result.pooled.capped_count == 0
+  }
+
+  claim if succeeds and result.pooled.capped_count > 0 {
+    every study in result.weighted {
+      capping.is_within(study.weight, options.cap, result.weighted.size)
+    }
+  }
+
+  // With none capped, each study has its own share of the weight.
+  claim if succeeds and options.model is not :mantel_haenszel and result.pooled.capped_count == 0 {
     every study in result.weighted {
       identical(
         study.weight,
@@ -204,7 +217,8 @@ pub fn pool(given: [Study], scale: Scale, options: Options = Options {}) -> Anal
     )
   }
 
-  // Only a ratio of that model can be outside, and only where a study has a zero.
+  // The pooled effect is outside the estimates only for a ratio of that model, where a study has a
+  // zero.
   claim if succeeds {
     fits.is_among(result.pooled.estimate, result.weighted.map(study => study.effect))
       or (options.model is :mantel_haenszel
