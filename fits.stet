@@ -79,6 +79,7 @@ pub fn fit(effects: [Effect], scale: Scale, options: Options) -> Fit {
     result.correction_fraction is none
   }
 
+  // A study is capped only if one is above the cap, and the count comes from this result's effects.
   claim if has_nothing_to_cap(effects, result) { result.capped_count == 0 }
 
   claim if options.model is not :mantel_haenszel {
@@ -191,6 +192,10 @@ pub fn shares(pooled: Fit, effects: [Effect], scale: Scale) -> List<F64> {
     } else {
       every index, effect in effects { identical(result[index], share_of(effect, effects, pooled)) }
     }
+  }
+
+  claim if pooled.options.model is :mantel_haenszel {
+    identical(result, mantel_haenszel.shares(effects, scale))
   }
 
   if pooled.options.model is :mantel_haenszel { return mantel_haenszel.shares(effects, scale) }
