@@ -50,6 +50,7 @@ Pass them as in `pooling.pool(studies, scale, pooling.Options { model: :fixed })
 | `estimator` | `:reml`, `:der_simonian_laird` or `:paule_mandel`, for the variance between studies |
 | `confidence` | 0.95, or any number between 0 and 1 |
 | `zero_counts` | `:proportional` adds each group's share of the subjects to its counts, and never gives a smaller standard error than `:half`, which adds 0.5. `:exclude` leaves the study out |
+| `cap` | 1, or any smaller number above 0. It's the largest share of the weight that one study may have |
 
 To match programs that always add 0.5, choose `:half`. It differs from the default only for groups of unequal size, where it can reverse a study's direction.
 
@@ -60,6 +61,7 @@ To match programs that always add 0.5, choose `:half`. It differs from the defau
 |-|-|
 | `pooled` | The `estimate`, `standard_error`, `interval` and `p_value` |
 | `pooled.correction_fraction` | The fraction of each study's correction that a Mantel and Haenszel ratio used. It's none if that ratio wasn't corrected, and for every other result |
+| `pooled.capped_count` | How many studies had their weight cut by the `cap` |
 | `pooled.heterogeneity` | Cochran's `q_test`, `i_squared` (from Q) and `tau_squared`. It's none for one study |
 | `pooled.next_study()` | The range for the next study's true effect, or with `next_study(standard_error)`, for its estimate. Random effects need three studies. A fixed effect assumes that the true effect never varies |
 | `weighted` | Each study's `effect`, with any `effect.counts` and `effect.correction`, its `weight`, the result `without` it, and `is_decisive` |
@@ -71,6 +73,25 @@ To match programs that always add 0.5, choose `:half`. It differs from the defau
 Under Hartung and Knapp's model, one study keeps its own interval, which can be narrower than that of two. So two studies that agree can both be decisive: two that each report 3 with a standard error of 1 include no effect together, though neither does alone.
 
 The model is fitted again without each study, so the time grows with the square of their count. With the defaults, 1,000 studies took 0.2 seconds, and 10,000 took 22.
+
+## Capping a study's weight
+One lab that understates its error can take nearly all the weight. `Options { cap: 0.3 }` limits its say without leaving it out:
+1. A study above the cap gets exactly the cap, and its excess goes to the uncapped studies in proportion to their weights. If that takes another above the cap, it's capped too. A study that's at the cap, apart from rounding, isn't capped.
+2. The pooled effect is the mean by these weights. Its variance is the sum of each squared weight times that study's variance, which under random effects includes the variance between studies.
+3. Each study's own `effect`, the `heterogeneity`, and Hartung and Knapp's factor are from before the cap.
+4. Each result `without` a study, and each subgroup, is capped from its own studies, and has its own `capped_count`. Intervals, p-values, decisive studies, the range for the next study and comparisons of subgroups follow from the capped results.
+
+**A cap costs precision if the heavy study's error is honest.** The uncapped weights give the smallest standard error, so a cap can only raise it. For six labs with standard errors of 0.02, 0.06, 0.12, 0.15, 0.2 and 0.2, under a fixed effect:
+
+| Cap | The first lab's weight | Labs capped | Standard error |
+|-|-:|-:|-:|
+| 1 | 0.85 | 0 | 0.018 |
+| 0.7 | 0.70 | 1 | 0.020 |
+| 0.3 | 0.30 | 2 | 0.037 |
+
+**A result with too few studies to meet the cap weights them equally,** since the weights have to add up to 1. For k studies, a cap below 1/k acts as 1/k, so under a cap of 0.3, a subgroup of two gives each study half. All but the least precise count as capped, and a lone study keeps its own result.
+
+Mantel and Haenszel's model takes no notice of the cap.
 
 ## Rare events
 Choose `Options { model: :mantel_haenszel }` when you have counts, and the event is so rare that many studies have a zero. The other models weight each study's corrected estimate, which then bends the answer. In 5,000 simulations of 30 trials, each of 600 treated subjects and 200 controls whose risk is 0.5%:
@@ -138,7 +159,9 @@ For every call of `pool` that returns or fails:
 - A weighted study has a correction on record exactly when it has a count of zero, and under `:exclude` no such study is weighted. That the recorded amounts are the ones that were added is only tested.
 - A result has a `correction_fraction` exactly when it's a Mantel and Haenszel ratio whose counts all point one way, and that's 1 over its number of studies. That this fraction is what was added is only tested.
 - A Mantel and Haenszel ratio that isn't corrected has exactly the same estimate, interval and weights under `:proportional` and `:half`, provided that both weight the same studies. That they do is only tested.
-- Under `:fixed` and both random models, a study's weight is its share of the total precision, counting the reported variance between studies under the random ones alone. That the pooled effect is the mean by those weights is only tested, and so are Mantel and Haenszel's weights.
+- Under `:fixed` and both random models, if no study is capped, a study's weight is its share of the total precision, counting the reported variance between studies under the random ones alone. That the pooled effect is the mean by those weights is only tested, and so are Mantel and Haenszel's weights.
+- No study is capped under the default cap, under Mantel and Haenszel's model, or in a result where none is above the cap. A result that caps none is exactly what it would be with no cap, apart from its `options`.
+- If any of the k studies is capped, no weight is above the cap, or above 1/k if that's larger. That a study above the cap does get capped, the number capped and how the excess is shared are only tested.
 - The pooled effect is never below the smallest estimate or above the largest, because it's clamped to them. The exception is a Mantel and Haenszel ratio in which a weighted study has a zero count. That it's never NaN, and that the clamp only undoes rounding, are only tested.
 - The result without a study is what `pool` gives for the other studies, and is none if that call fails.
 - A study is marked decisive exactly when leaving it out changes whether the interval includes no effect. With no study left, no effect counts as included. `decisive()` lists all of those studies, and no others.
@@ -152,8 +175,9 @@ The proofs say which studies and options go into each fit, but not that a fit's 
 
 ## What's only tested
 The arithmetic is only tested: conversions, the sizes of corrections, the variance between studies, the pooled effect, intervals, p-values, the range for the next study, the common variance and the comparisons of subgroups. So are the order of the subgroups, and that `Study.estimate` and its like keep what they're given.
-- tests/textbook.tests checks the numbers of an analysis against separately written formulas, for generated studies under `:fixed` and both random models, with every estimator, at confidences from 1% to 99.9%. tests/counts.tests and studies.tests do the same for conversions, and work each corrected effect out again from its record.
+- tests/textbook.tests checks the numbers of an analysis against separately written formulas, for generated studies under `:fixed` and both random models, with every estimator, at confidences from 1% to 99.9%, with and without a cap. tests/counts.tests and studies.tests do the same for conversions, and work each corrected effect out again from its record.
 - tests/rare_textbook.tests checks Mantel and Haenszel's model in the same way, on generated counts. For counts up to the largest Int, tests/rare_rules.tests checks that its effect and standard error are finite, that its weights are above 0 and add up to 1, and that a lone study's result is its own. Seeded simulations test its bias and its false alarms.
+- capping.tests checks capped weights and their count against whole-number arithmetic. On generated studies from 1e-50 to 1e50, tests/cap_rules.tests checks that a cap never leaves a more precise study with less weight than a less precise one, and never makes a pooled effect's standard error smaller, apart from rounding.
 - That the test and the difference of two subgroups give the same p-value, and that a difference's standard error is never below what the reported ones give, are tested on generated studies from 1e-50 to 1e50. A seeded simulation tests how often small subgroups that vary alike are wrongly said to differ.
 - Critical values are tested at confidences from 1e-300 to the last float below 1. Counts and correlations are tested with up to 1e18 subjects, and Hedges' g in units from the smallest float to 1e301.
 - Other tests compare with values worked out in high precision, and with the well-known results for the BCG vaccine trials.
@@ -161,4 +185,4 @@ The arithmetic is only tested: conversions, the sizes of corrections, the varian
 - That `:reml` finds the likelihood's highest peak is tested against a grid of variances. Its search rests on a bound that's argued in disagreement.stet and isn't proved, and it can't see a peak that's within 0.16% of a dip, in total variance.
 
 ## What's checked at run time
-A confidence that isn't between 0 and 1 is a panic, and so is a negative or NaN standard error for `next_study`. The searches for a variance and for a t or F probability check that they found an answer, and panic if they didn't. Mantel and Haenszel's model checks that each study has its counts, and a correction where one is needed. No input is known to cause that.
+A confidence that isn't between 0 and 1 is a panic. So is a cap that isn't above 0 and at most 1, and a negative or NaN standard error for `next_study`. The searches for a variance and for a t or F probability check that they found an answer, and panic if they didn't. Mantel and Haenszel's model checks that each study has its counts, and a correction where one is needed. No input is known to cause that.
