@@ -150,28 +150,42 @@ conventional = across.pooled.heterogeneity?.q_test
 ```
 
 ## What's proved
-For every call of `pool` that returns or fails:
-- Every study is either weighted or excluded, exactly once, with its own name and in the order given. A weighted one keeps its own subgroup, and the analysis has the scale that was asked for.
-- `pool` fails exactly when no study is usable, and the failure gives each study its own reason.
-- A study is weighted only on a scale and in a unit that it's compatible with, and an estimate is used just as it was given. An excluded study has no say in the pooled result.
-- A study that has one of the faults in `Exclusion`, such as more events than subjects, is never weighted, and the reason given for a study is true of it. The exception is that the proof lets any counts, means or correlation be refused as out of range. That those in range aren't is only tested.
-- Mantel and Haenszel's model weights only counts, and has them as they were given. Any other study is excluded as `:needs_counts`, unless its scale is incompatible. Counts get the same effect or the same reason as under the other models.
-- A weighted study has a correction on record exactly when it has a count of zero, and under `:exclude` no such study is weighted. That the recorded amounts are the ones that were added is only tested.
-- A result has a `correction_fraction` exactly when it's a Mantel and Haenszel ratio whose counts all point one way, and that's 1 over its number of studies. That this fraction is what was added is only tested.
-- A Mantel and Haenszel ratio that isn't corrected has exactly the same estimate, interval and weights under `:proportional` and `:half`, provided that both weight the same studies. That they do is only tested.
-- Under `:fixed` and both random models, if no study is capped, a study's weight is its share of the total precision, counting the reported variance between studies under the random ones alone. That the pooled effect is the mean by those weights is only tested, and so are Mantel and Haenszel's weights.
-- No study is capped under the default cap, under Mantel and Haenszel's model, or in a result where none is above the cap. A result that caps none is exactly what it would be with no cap, apart from its `options`.
-- If any of the k studies is capped, no weight is above the cap, or above 1/k if that's larger. That a study above the cap does get capped, the number capped and how the excess is shared are only tested.
-- The pooled effect is never below the smallest estimate or above the largest, because it's clamped to them. The exception is a Mantel and Haenszel ratio in which a weighted study has a zero count. That it's never NaN, and that the clamp only undoes rounding, are only tested.
+The proofs say which studies and options go into each result. They don't say that its arithmetic is right, that its numbers are never NaN, or that `pool` never panics. Those are only tested.
+
+A *result* here is one pooled effect, with its interval: `pooled`, a study's `without` or a subgroup's own. It isn't the whole `Analysis`.
+
+**Which studies count**
+- Every study is either weighted or excluded, exactly once, with its own name and in the order given. A weighted one keeps its own subgroup, and an excluded one has no say in the pooled result.
+- The analysis has the scale that was asked for. A study is weighted only if it can be put on that scale, in that unit, and an estimate is used just as it was given.
+- A study with a fault that `Exclusion` lists, such as more events than subjects, is never weighted.
+- The reason for excluding a study is true of it. One case is only tested: that counts, means or a correlation refused as `:out_of_range` really are.
+- Mantel and Haenszel's model weights only counts, and keeps them as they were given. Any other study is excluded as `:needs_counts`, unless its scale is incompatible. Counts get the same effect or the same reason as under the other models.
+- `pool` fails exactly when no study is left to weight, and the failure gives each study its own reason. It never loops forever.
+
+**Zero counts.** These rules are about what's recorded. That the recorded amounts are the ones that were added is only tested.
+- A weighted study has a correction on record exactly when one of its groups has no events, or nothing but events. Under `:exclude`, no such study is weighted.
+- A result has a `correction_fraction` exactly when it's a Mantel and Haenszel ratio whose counts all point one way. For k studies, it's 1/k.
+- A Mantel and Haenszel ratio with no such fraction has exactly the same estimate, interval and weights under `:proportional` and `:half`, provided that both weight the same studies. That they do is only tested.
+
+**Weights and the pooled effect**
+- Under `:fixed` and both random models, if no study is capped, each weight is the study's share of the total precision. Precision is 1 over the variance, which under the random models includes the reported variance between studies. Mantel and Haenszel's weights are only tested.
+- The pooled effect is never below the smallest estimate or above the largest, except in a Mantel and Haenszel ratio where a weighted study has a zero count. That holds because it's clamped to them. That it's the right weighted mean is only tested.
+
+**The cap**
+- No study is capped under the default cap, under Mantel and Haenszel's model, or in a result where none is above the cap.
+- A result that caps none is exactly what it would be with no cap, apart from its `options`. Even if `pooled` caps none, the other results may, so the decisive studies and the comparisons of subgroups can still change.
+- If `pooled` caps any of its k studies, no weight is above the cap, or above 1/k if that's larger. That a study above the cap does get capped, the number capped and how the excess is shared are only tested.
+
+**Leaving a study out**
 - The result without a study is what `pool` gives for the other studies, and is none if that call fails.
-- A study is marked decisive exactly when leaving it out changes whether the interval includes no effect. With no study left, no effect counts as included. `decisive()` lists all of those studies, and no others.
-- Each subgroup that has a weighted study is listed once, and is fitted to just those studies, with the analysis's options.
-- The spare count is as defined above, and is reported exactly when the model is random and the count isn't 0. The test between subgroups is there exactly when there are two or more, and either the model is fixed or the spare count isn't 0.
+- A study is marked decisive exactly when leaving it out changes whether the interval includes no effect. A lone study is decisive exactly when the pooled interval excludes no effect. `decisive()` lists all of those studies, and no others.
+
+**Subgroups and the next study**
+- Each subgroup that has a weighted study is listed once, and its result comes from just its own weighted studies, with the analysis's options.
+- The spare count is as defined above, and is reported exactly when the model is random and the count isn't 0.
+- A random model with a spare count of 0 has no test between subgroups, and no differences. Otherwise there's a test exactly when there are two or more subgroups, and `difference(a, b)` answers exactly when those name two different ones. Its estimate is a's less b's.
 - Leaving out a study that's excluded, or that has no subgroup, changes no subgroup, test or difference, nor the spare count or the common variance.
-
-`difference(a, b)` answers exactly when those name two different subgroups, and either the model is fixed or there's a spare count. Its estimate is a's less b's. `next_study` is none exactly when a random model has fewer than three studies. `pool` never loops forever.
-
-The proofs say which studies and options go into each fit, but not that a fit's arithmetic is right, or that it never panics.
+- `next_study` is none exactly when a random model has fewer than three studies.
 
 ## What's only tested
 The arithmetic is only tested: conversions, the sizes of corrections, the variance between studies, the pooled effect, intervals, p-values, the range for the next study, the common variance and the comparisons of subgroups. So are the order of the subgroups, and that `Study.estimate` and its like keep what they're given.
