@@ -133,6 +133,29 @@ test "the default correction never turns studies that agree around" (drawn: List
   expect pooled.correction_fraction == 1.0 / F64(given.size) and pooled.estimate > 0.0
 }
 
+// Takes each trial's two groups, which `is_swapped` exchanges.
+fn trials(groups: [((Int, Int), (Int, Int))], is_swapped: Bool) -> List<Study> {
+  groups.map(((one, other)) => if is_swapped { trial(other, one) } else { trial(one, other) })
+}
+
+type Few = Int where 1 <= it <= 5
+type Percent = Int where 10 <= it <= 99
+data Streak { extra_subjects: u8, trial_count: Few, chance: Percent }
+
+// Every subject in a few small groups has the event. The groups that they're compared with have a
+// risk so high that this would happen by chance at least one time in ten.
+test "a streak that chance explains never looks certain" (drawn: Streak, is_swapped: Bool) {
+  subjects = Int(drawn.extra_subjects) + 1
+  risk = (F64(drawn.chance) / 100.0).pow(1.0 / F64(subjects * drawn.trial_count))
+  events = (risk * 1e6).ceil().to_int() else panic("it's at most a million")
+  streak = List.filled(drawn.trial_count, ((subjects, subjects), (events, 1_000_000)))
+  contrary = List.filled(each(0, 1), ((0, 5), (1, 1000)))
+  given = trials(streak + contrary, is_swapped)
+  if given.size == 1 { return }  // A lone study has to keep its own result.
+
+  expect pool(given, each_ratio(), each(by_counts, with_halves)).pooled.p_value > 0.001
+}
+
 // Thirty trials, each of 600 treated subjects and 200 controls, whose risk is 0.5%. Here the plain
 // fixed effect turns an odds ratio of 2 into 1.45, and 25% of its risk differences are false
 // alarms.
