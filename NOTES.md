@@ -6,7 +6,7 @@
 ## Rules that must always hold
 1. Every study that I pass is either weighted or excluded with a reason. None is lost, and none is counted twice.
 2. Studies on incompatible scales, or in different units, are never pooled.
-3. If my counts were corrected for a zero, the result says so, and by how much. Counts without a zero are never changed.
+3. If my counts were corrected for a zero, the result says so, and by how much. That goes for every adjustment for a zero count, whether to a study or to a pooled result. Counts without a zero are never changed.
 4. A study is called decisive exactly when leaving it out changes whether the interval includes no effect.
 5. The result without a study is the one that I'd get by running the analysis again without it.
 6. Bad numbers in one study never spoil the rest: the pooled effect is a finite number between the smallest and largest estimates, and the weights add up to 1. The one exception is a Mantel and Haenszel ratio of studies of which one has a zero count. That may lie outside their own estimates, and isn't moved.
@@ -48,6 +48,7 @@
 - Mantel and Haenszel's model is a fixed effect for odds ratios, risk ratios and risk differences. Say that a of n treated subjects had the event and b didn't, c of m controls had it and d didn't, and N is n + m:
   - Counts are excluded as under the other models. Each study's own estimate, standard error and correction are the same too, and disagreement is measured from those.
   - A ratio is the sum of tops over the sum of bottoms, from the uncorrected counts. They're ad/N and bc/N for odds, and am/N and cn/N for risks. Its logarithm's variance is Robins, Breslow and Greenland's for odds. For risks it's the sum of (a·n·d + c·m·b)/N², over the product of the two sums.
+  - In a risk ratio of two or more studies, corrected or not, a group with nothing but events has its b or d taken as 0.5 in a·n·d + c·m·b, and nowhere else. Each result counts those groups, even one whose b or d is multiplied by 0.
   - A study's weight in a ratio is the mean of its share of the tops and its share of the bottoms.
   - If ad is 0 in each of a result's k studies, or bc is, either ratio gives each study 1/k of its recorded correction, and says so. The estimate and weights use the amounts recorded for the estimate, and the standard error uses its own. The whole, each result without a study and each subgroup settle that from their own studies.
   - A risk difference is the mean of the studies' own, weighted by nm/N, and is never corrected. Its variance is the sum of each squared share times that study's own squared standard error.

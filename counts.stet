@@ -49,7 +49,7 @@ fn Counts.effect_on(self, scale: Scale, zero_counts: ZeroCounts) -> Effect fails
   // Any ratio here would come from the correction alone, and not from the study.
   if measure is not :risk_difference {
     if @treated.events == 0 and @control.events == 0 { fail :no_events }
-    if @treated.events == @treated.total and @control.events == @control.total { fail :only_events }
+    if @treated.has_only_events() and @control.has_only_events() { fail :only_events }
   }
 
   correction = @correction(measure, zero_counts)
@@ -66,7 +66,9 @@ fn Arm.validate(self) fails Exclusion {
   if @total == 0 { fail :too_few_subjects }
 }
 
-fn Arm.has_zero(self) -> Bool { @events == 0 or @events == @total }
+internal fn Arm.has_only_events(self) -> Bool { @events == @total }
+
+fn Arm.has_zero(self) -> Bool { @events == 0 or @has_only_events() }
 
 fn Counts.correction(self, measure: Measure, policy: ZeroCounts) -> Correction? fails Exclusion {
   if not (@treated.has_zero() or @control.has_zero()) { return none }

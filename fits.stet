@@ -55,6 +55,9 @@ pub data Fit {
   correction_fraction: F64? = none,
   // How many of this result's studies had their weight cut by the cap.
   capped_count: Size = 0,
+  // How many groups with nothing but events had their non-events taken as 0.5 in the variance. Only
+  // a Mantel and Haenszel risk ratio of two or more studies does that.
+  adjusted_group_count: Size = 0,
 }
 
 // No effect is 0 on every scale, and an interval includes its ends.
@@ -94,7 +97,7 @@ pub fn fit(effects: [Effect], scale: Scale, options: Options) -> Fit {
     by_precision(effects, centered, modeled_variance(options.model, heterogeneity), options)
   }
 
-  Summary { estimate, standard_error, shape, correction_fraction, capped_count } = summary
+  Summary { estimate, standard_error, shape, .. } = summary
   Fit {
     study_count: effects.size,
     estimate,
@@ -103,8 +106,9 @@ pub fn fit(effects: [Effect], scale: Scale, options: Options) -> Fit {
     p_value: shape.two_sided_p(estimate / standard_error),
     heterogeneity,
     options,
-    correction_fraction,
-    capped_count,
+    correction_fraction: summary.correction_fraction,
+    capped_count: summary.capped_count,
+    adjusted_group_count: summary.adjusted_group_count,
   }
 }
 
@@ -113,8 +117,9 @@ type Summary {
   estimate: F64,
   standard_error: F64,
   shape: Distribution,
-  correction_fraction: F64?,
-  capped_count: Size,
+  correction_fraction: F64? = none,
+  capped_count: Size = 0,
+  adjusted_group_count: Size = 0,
 }
 
 fn by_precision(
@@ -136,7 +141,6 @@ fn by_precision(
     estimate: kept_among(mean.value, effects),
     standard_error,
     shape,
-    correction_fraction: none,
     capped_count: capped?.count else 0,
   }
 }
@@ -151,7 +155,7 @@ fn by_counts(effects: [Effect], scale: Scale) -> Summary {
     standard_error: pooled.standard_error,
     shape: :normal,
     correction_fraction: pooled.correction_fraction,
-    capped_count: 0,
+    adjusted_group_count: pooled.adjusted_group_count,
   }
 }
 

@@ -3,7 +3,12 @@
 import ./scales { Scale }
 import ./studies { Added, Correction, Counts, Effect }
 
-pub data Pooled { estimate: F64, standard_error: F64, correction_fraction: F64? }
+pub data Pooled {
+  estimate: F64,
+  standard_error: F64,
+  correction_fraction: F64? = none,
+  adjusted_group_count: Size = 0,
+}
 
 // The events and non-events, after any correction, of the treated group and then of the controls.
 type Table { a: F64, b: F64, c: F64, d: F64 }
@@ -18,10 +23,12 @@ pub fn pool(effects: [Effect], scale: Scale) -> Pooled {
   fraction = correction_fraction(effects)
   for_estimate = tables(effects, fraction, correction => correction.for_estimate)
   for_error = tables(effects, fraction, correction => correction.for_standard_error)
+  adjusted = adjusted_group_count(effects, scale)
   Pooled {
     estimate: log_ratio(for_estimate, scale),
-    standard_error: log_ratio_variance(for_error, scale).sqrt(),
+    standard_error: log_ratio_variance(for_error, scale, adjusted > 0).sqrt(),
     correction_fraction: fraction,
+    adjusted_group_count: adjusted,
   }
 }
 
@@ -50,6 +57,14 @@ fn correction_fraction(effects: [Effect]) -> F64? {
   is_one_way = effects.all(effect => not can_rise(counts_of(effect)))
     or effects.all(effect => not can_fall(counts_of(effect)))
   if is_one_way { 1.0 / F64(effects.size) } else { none }
+}
+
+// A group with nothing but events would add little or nothing to a risk ratio's variance, as if its
+// risk were known exactly. A lone study's whole correction already allows for that.
+fn adjusted_group_count(effects: [Effect], scale: Scale) -> Size {
+  if scale is not :log_risk_ratio or effects.size == 1 { return 0 }
+  effects.count(effect => counts_of(effect).treated.has_only_events())
+    + effects.count(effect => counts_of(effect).control.has_only_events())
 }
 
 // Whether ad is above 0.
@@ -104,7 +119,9 @@ fn log_ratio(counts: [Table], scale: Scale) -> F64 {
   if lead >= 0.0 { (lead / total.bottom).log1p() } else { -(-lead / total.top).log1p() }
 }
 
-fn log_ratio_variance(counts: [Table], scale: Scale) -> F64 {
+fn log_ratio_variance(counts: [Table], scale: Scale, is_adjusted: Bool) -> F64 {
+  // Only a group with nothing but events has fewer, since a shared correction is at most 0.5.
+  fewest_others = if is_adjusted { 0.5 } else { 0.0 }
   total = totals(counts, scale)
   counts.sum(table => {
     Table { a, b, c, d } = table
@@ -113,7 +130,8 @@ fn log_ratio_variance(counts: [Table], scale: Scale) -> F64 {
       spread = ((a + d) / total.top + (b + c) / total.bottom) / table.subjects()
       table.terms(scale).share_of(total) * spread
     } else {
-      (a * (a + b) * d + c * (c + d) * b) / table.subjects().powi(2) / (total.top * total.bottom)
+      spread = a * (a + b) * max(d, fewest_others) + c * (c + d) * max(b, fewest_others)
+      spread / table.subjects().powi(2) / (total.top * total.bottom)
     }
   })
 }
@@ -125,7 +143,7 @@ fn pool_differences(effects: [Effect]) -> Pooled {
     variance += (share * effects[index].standard_error).powi(2)
   }
 
-  Pooled { estimate, standard_error: variance.sqrt(), correction_fraction: none }
+  Pooled { estimate, standard_error: variance.sqrt() }
 }
 
 fn difference_shares(effects: [Effect]) -> List<F64> {

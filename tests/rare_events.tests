@@ -185,12 +185,14 @@ test "a trial that says almost nothing doesn't make 5 of 5 look certain" {
   expect is_ratio(analysis.pooled, 1.42653, 0.14382) and analysis.pooled.correction_fraction is none
   expect ratios(analysis.pooled) == [1.42653, 1.07612, 1.89105]
   expect analysis.pooled.p_value.round_to(5) == 0.01351
+    and analysis.pooled.adjusted_group_count == 1
 
   alone = analysis.weighted[1].without else panic("one study is left")
-  expect alone.standard_error.round_to(5) == 0.12482
+  expect alone.standard_error.round_to(5) == 0.12482 and alone.adjusted_group_count == 0
 }
 
 test "a share of a correction doesn't make 5 of 5 look certain either" {
   pooled = pool(List.filled(2, trial((5, 5), (700, 1000))), :log_risk_ratio, by_counts).pooled
   expect is_ratio(pooled, 1.42827, 0.09419) and pooled.correction_fraction == 0.5
+  expect pooled.adjusted_group_count == 2
 }

@@ -8,9 +8,24 @@ data Drawn { a: Count, b: Count, c: Count, d: Count, extra_treated: u8?, extra_c
 type Several = List<Drawn> where 1 <= it.size <= 8
 
 // A study's counts as they were drawn, and what the plain fixed effect makes of them.
-data Row { a: F64, b: F64, c: F64, d: F64, own: Effect, subgroup: Text? }
+data Row {
+  a: F64,
+  b: F64,
+  c: F64,
+  d: F64,
+  is_treated_full: Bool,
+  is_control_full: Bool,
+  own: Effect,
+  subgroup: Text?,
+}
 
-data Expected { estimate: F64, variance: F64, weights: List<F64>, fraction: F64? }
+data Expected {
+  estimate: F64,
+  variance: F64,
+  weights: List<F64>,
+  fraction: F64?,
+  adjusted_groups: Int = 0,
+}
 
 fn agrees(got: F64, expected: F64) -> Bool { got.is_near(expected, 1e-10 * (1.0 + expected.abs())) }
 
@@ -35,10 +50,13 @@ fn Row.bottom(self, is_odds: Bool) -> F64 {
 fn ratio(rows: [Row], is_odds: Bool) -> Expected {
   r = rows.sum(row => row.top(is_odds))
   s = rows.sum(row => row.bottom(is_odds))
+  adjusts = not is_odds and rows.size >= 2
   variance = rows.sum(row => {
     Row { a, b, c, d, .. } = row
     if not is_odds {
-      return (a * row.n() * d + c * row.m() * b) / row.all().powi(2) / (r * s)
+      taken_b = if adjusts and row.is_treated_full { 0.5 } else { b }
+      taken_d = if adjusts and row.is_control_full { 0.5 } else { d }
+      return (a * row.n() * taken_d + c * row.m() * taken_b) / row.all().powi(2) / (r * s)
     }
 
     (p, q) = ((a + d) / row.all(), (b + c) / row.all())
@@ -47,7 +65,9 @@ fn ratio(rows: [Row], is_odds: Bool) -> Expected {
   })
 
   weights = rows.map(row => 0.5 * row.top(is_odds) / r + 0.5 * row.bottom(is_odds) / s)
-  Expected { estimate: (r / s).ln(), variance, weights, fraction: none }
+  full_groups = rows.count(row => row.is_treated_full) + rows.count(row => row.is_control_full)
+  adjusted_groups = if adjusts { full_groups } else { 0 }
+  Expected { estimate: (r / s).ln(), variance, weights, fraction: none, adjusted_groups }
 }
 
 fn difference(rows: [Row]) -> Expected {
@@ -82,6 +102,7 @@ fn expect_fit(got: Fit, plain: Fit, rows: [Row], scale: Scale) {
   expected = textbook(rows, scale)
   expect agrees(got.estimate, expected.estimate) and got.correction_fraction == expected.fraction
   expect agrees(got.standard_error.powi(2) / expected.variance, 1.0)
+  expect got.adjusted_group_count == expected.adjusted_groups
   expect got.study_count == rows.size and got.heterogeneity == plain.heterogeneity
 
   alone = pool([as_estimate("", got)], :fisher_z, plain.options).pooled
@@ -116,7 +137,16 @@ fn expect_textbook(tables: [(Int, Int, Int, Int)], scale: Scale, chosen: Options
 
   rows = plain.weighted.map(study => {
     (a, b, c, d) = tables[study.position]
-    Row { a: F64(a), b: F64(b), c: F64(c), d: F64(d), own: study.effect, subgroup: study.subgroup }
+    Row {
+      a: F64(a),
+      b: F64(b),
+      c: F64(c),
+      d: F64(d),
+      is_treated_full: b == 0,
+      is_control_full: d == 0,
+      own: study.effect,
+      subgroup: study.subgroup,
+    }
   })
 
   analysis = pool(given, scale, options)
