@@ -196,3 +196,24 @@ test "a share of a correction doesn't make 5 of 5 look certain either" {
   expect is_ratio(pooled, 1.42827, 0.09419) and pooled.correction_fraction == 0.5
   expect pooled.adjusted_group_count == 2
 }
+
+fn ten_trials(last_events: Int) -> List<Study> {
+  List.filled(9, trial((0, 100), (20, 1000))) + [trial((last_events, 100), (20, 1000))]
+}
+
+test "no event where twenty were expected shows an effect" {
+  analysis = pool(ten_trials(0), :log_odds_ratio, by_counts)
+  expect is_ratio(analysis.pooled, 0.02443, 1.41636) and analysis.pooled.correction_fraction == 0.1
+  expect ratios(analysis.pooled) == [0.02443, 0.00152, 0.39219]
+  expect analysis.pooled.p_value.round_to(5) == 0.00877
+  expect analysis.weighted.all(study => study.effect.value.exp().round_to(5) == 0.04261)
+  expect is_ratio(pool(ten_trials(0), :log_risk_ratio, by_counts).pooled, 0.02492, 1.41559)
+}
+
+test "the one trial that weakens the evidence isn't decisive" {
+  analysis = pool(ten_trials(1), :log_odds_ratio, by_counts)
+  expect ratios(analysis.pooled)[0] == 0.04905 and decisive_names(analysis).is_empty()
+
+  rest = analysis.weighted[9].without else panic("nine studies are left")
+  expect ratios(rest)[0] == 0.02713
+}
