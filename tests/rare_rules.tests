@@ -156,6 +156,26 @@ test "a streak that chance explains never looks certain" (drawn: Streak, is_swap
   expect pool(given, each_ratio(), each(by_counts, with_halves)).pooled.p_value > 0.001
 }
 
+type Odds = Int where 0 <= it <= 60
+data Drought { extra_subjects: u16, extra_events: u16, others_per_event: Odds }
+type Droughts = List<Drought> where 1 <= it.size <= 6
+
+// One group of each trial has no events. The trials are repeated until those groups would have had
+// twenty, if each trial's events fell on its subjects alike.
+test "no event in twenty expected is never missed" (drawn: Droughts, is_swapped: Bool) {
+  var groups = List<((Int, Int), (Int, Int))>(), expected = 0.0
+  while groups.size < 2 or expected < 20.0 {
+    Drought { extra_subjects, extra_events, others_per_event } = drawn[groups.size % drawn.size]
+    (subjects, events) = (Int(extra_subjects) + 10, Int(extra_events) + 1)
+    compared = events * (1 + others_per_event)
+    groups.push(((0, subjects), (events, compared)))
+    expected += F64(subjects) * F64(events) / F64(subjects + compared)
+  }
+
+  pooled = pool(trials(groups, is_swapped), each_ratio(), by_counts).pooled
+  expect if is_swapped { pooled.interval.low > 0.0 } else { pooled.interval.high < 0.0 }
+}
+
 // Thirty trials, each of 600 treated subjects and 200 controls, whose risk is 0.5%. Here the plain
 // fixed effect turns an odds ratio of 2 into 1.45, and 25% of its risk differences are false
 // alarms.
