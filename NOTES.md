@@ -19,6 +19,7 @@
 13. A result in which no study is above the cap is exactly what it would be with no cap.
 14. A cap never leaves a more precise study with less weight than a less precise one.
 15. A cap never makes a pooled effect's standard error smaller, apart from rounding.
+16. Falling back on halves never turns a ratio against its counts, or raises its p-value.
 
 ## Other rules
 - Names are only labels. Two studies with the same name are both weighted, and are told apart by position.
@@ -51,6 +52,8 @@
   - In a risk ratio of two or more studies, corrected or not, a group with nothing but events has its b or d taken as 0.5 in a·n·d + c·m·b, and nowhere else. Each result counts those groups, even one whose b or d is multiplied by 0.
   - A study's weight in a ratio is the mean of its share of the tops and its share of the bottoms.
   - If ad is 0 in each of a result's k studies, or bc is, either ratio gives each study 1/k of its recorded correction, and says so. The estimate and weights use the amounts recorded for the estimate, and the standard error uses its own. The whole, each result without a study and each subgroup settle that from their own studies.
+  - Under the default correction, a corrected ratio of two or more studies falls back on the result and weights that halves would give, and says so, when that ratio is on the side of 1 that the counts point to, and its standard error and p-value are both smaller. If ad and bc are both 0 in every study, there's no such side. The fraction, each study's own estimate and record, and disagreement don't change.
+  - For that rule, two p-values that round to the same float, as all tiny ones do to 0, are told apart by how many standard errors each estimate is from no effect.
   - A risk difference is the mean of the studies' own, weighted by nm/N, and is never corrected. Its variance is the sum of each squared share times that study's own squared standard error.
   - Intervals, p-values, decisive studies, the range for the next study and comparisons of subgroups are as under a fixed effect.
 - The cap is the largest share of the weight that one study may have. It's above 0 and at most 1, which is the default. Mantel and Haenszel's model takes no notice of it, and caps none. Under the others:

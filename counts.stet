@@ -22,7 +22,7 @@ pub data Added { treated: F64, control: F64 }
 pub data Correction { for_estimate: Added, for_standard_error: Added }
 
 const nothing = Added { treated: 0.0, control: 0.0 }
-const halves = Added { treated: 0.5, control: 0.5 }
+internal const halves = Added { treated: 0.5, control: 0.5 }
 
 type Measure = odds_ratio | risk_ratio | risk_difference
 

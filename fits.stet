@@ -58,6 +58,9 @@ pub data Fit {
   // How many groups with nothing but events had their non-events taken as 0.5 in the variance. Only
   // a Mantel and Haenszel risk ratio of two or more studies does that.
   adjusted_group_count: Size = 0,
+  // Whether a corrected Mantel and Haenszel ratio, and its weights, used its fraction of 0.5 in
+  // place of each study's recorded amounts. It's false if halves were chosen.
+  fell_back_on_halves: Bool = false,
 }
 
 // No effect is 0 on every scale, and an interval includes its ends.
@@ -92,7 +95,7 @@ pub fn fit(effects: [Effect], scale: Scale, options: Options) -> Fit {
   centered = Centered(effects)
   heterogeneity = disagreement.measure(centered, options.estimator)
   summary = if options.model is :mantel_haenszel {
-    by_counts(effects, scale)
+    by_counts(effects, scale, options.zero_counts)
   } else {
     by_precision(effects, centered, modeled_variance(options.model, heterogeneity), options)
   }
@@ -109,6 +112,7 @@ pub fn fit(effects: [Effect], scale: Scale, options: Options) -> Fit {
     correction_fraction: summary.correction_fraction,
     capped_count: summary.capped_count,
     adjusted_group_count: summary.adjusted_group_count,
+    fell_back_on_halves: summary.fell_back_on_halves,
   }
 }
 
@@ -120,6 +124,7 @@ type Summary {
   correction_fraction: F64? = none,
   capped_count: Size = 0,
   adjusted_group_count: Size = 0,
+  fell_back_on_halves: Bool = false,
 }
 
 fn by_precision(
@@ -145,8 +150,8 @@ fn by_precision(
   }
 }
 
-fn by_counts(effects: [Effect], scale: Scale) -> Summary {
-  pooled = mantel_haenszel.pool(effects, scale)
+fn by_counts(effects: [Effect], scale: Scale, zero_counts: ZeroCounts) -> Summary {
+  pooled = mantel_haenszel.pool(effects, scale, zero_counts)
 
   // Corrections have pulled the studies' own ratios in, so the pooled one can rightly be past them.
   is_free = scale is not :risk_difference and effects.any(effect => effect.correction is not none)
@@ -156,6 +161,7 @@ fn by_counts(effects: [Effect], scale: Scale) -> Summary {
     shape: :normal,
     correction_fraction: pooled.correction_fraction,
     adjusted_group_count: pooled.adjusted_group_count,
+    fell_back_on_halves: pooled.fell_back_on_halves,
   }
 }
 
@@ -199,10 +205,12 @@ pub fn shares(pooled: Fit, effects: [Effect], scale: Scale) -> List<F64> {
   }
 
   claim if pooled.options.model is :mantel_haenszel {
-    identical(result, mantel_haenszel.shares(effects, scale))
+    identical(result, mantel_haenszel.shares(effects, scale, pooled.fell_back_on_halves))
   }
 
-  if pooled.options.model is :mantel_haenszel { return mantel_haenszel.shares(effects, scale) }
+  if pooled.options.model is :mantel_haenszel {
+    return mantel_haenszel.shares(effects, scale, pooled.fell_back_on_halves)
+  }
 
   tau_squared = modeled_variance(pooled.options.model, pooled.heterogeneity)
   prove identical(tau_squared, added_variance(pooled))
@@ -280,7 +288,7 @@ pub proof fn corrections_are_unused(
     identical(a.estimate, b.estimate) and identical(a.interval, b.interval)
   }
 
-  mantel_haenszel.counts_decide(first, second, scale)
+  mantel_haenszel.counts_decide(first, second, scale, options.zero_counts, other.zero_counts)
   prove identical(first, second)
     or (first.any(effect => effect.correction is not none)
       and second.any(effect => effect.correction is not none))

@@ -1,13 +1,15 @@
 // Mantel and Haenszel's estimates, which come from the counts themselves. With rare events, weights
 // from each study's own standard error follow its luck and its correction, and bend the answer.
+import ./numerics/distributions { Distribution }
 import ./scales { Scale }
-import ./studies { Added, Correction, Counts, Effect }
+import ./studies { Added, Correction, Counts, Effect, ZeroCounts, halves }
 
 pub data Pooled {
   estimate: F64,
   standard_error: F64,
   correction_fraction: F64? = none,
   adjusted_group_count: Size = 0,
+  fell_back_on_halves: Bool = false,
 }
 
 // The events and non-events, after any correction, of the treated group and then of the controls.
@@ -17,9 +19,52 @@ type Table { a: F64, b: F64, c: F64, d: F64 }
 type Terms { top: F64, bottom: F64 }
 
 // Every effect has to have its counts. The scale is one of the three that counts can be put on.
-pub fn pool(effects: [Effect], scale: Scale) -> Pooled {
+pub fn pool(effects: [Effect], scale: Scale, zero_counts: ZeroCounts) -> Pooled {
   if scale is :risk_difference { return pool_differences(effects) }
 
+  // A lone study has to keep its own result.
+  recorded = pool_ratios(effects, scale)
+  if zero_counts is not :proportional or recorded.correction_fraction is none or effects.size == 1 {
+    return recorded
+  }
+
+  // Small groups' share of the correction can be so little that its variance hides any effect,
+  // however many studies show it. Halves avoid that, but can turn a ratio around.
+  halved = pool_ratios(with_halves(effects), scale)
+  if not (follows_counts(halved.estimate, effects) and halved.is_sharper_than(recorded)) {
+    return recorded
+  }
+
+  Pooled {
+    ..recorded,
+    estimate: halved.estimate,
+    standard_error: halved.standard_error,
+    fell_back_on_halves: true,
+  }
+}
+
+fn with_halves(effects: [Effect]) -> List<Effect> {
+  correction = Correction { for_estimate: halves, for_standard_error: halves }
+  effects.map(effect => Effect { ..effect, correction })
+}
+
+// Whether the logarithm is on the side that these counts, which all point one way, point to.
+fn follows_counts(estimate: F64, effects: [Effect]) -> Bool {
+  (estimate > 0.0 and effects.any(effect => can_rise(counts_of(effect))))
+    or (estimate < 0.0 and effects.any(effect => can_fall(counts_of(effect))))
+}
+
+// Whether both the standard error and the p-value are smaller. Two p-values can round to the same
+// float, as all tiny ones do to 0, and then their distances from no effect tell them apart.
+fn Pooled.is_sharper_than(self, other: Pooled) -> Bool {
+  distance = @estimate / @standard_error
+  other_distance = other.estimate / other.standard_error
+  @standard_error < other.standard_error
+    and Distribution.normal.two_sided_p(distance) <= Distribution.normal.two_sided_p(other_distance)
+    and distance.abs() > other_distance.abs()
+}
+
+fn pool_ratios(effects: [Effect], scale: Scale) -> Pooled {
   fraction = correction_fraction(effects)
   for_estimate = tables(effects, fraction, correction => correction.for_estimate)
   for_error = tables(effects, fraction, correction => correction.for_standard_error)
@@ -33,11 +78,14 @@ pub fn pool(effects: [Effect], scale: Scale) -> Pooled {
 }
 
 // Returns the share of the total weight that each effect has.
-pub fn shares(effects: [Effect], scale: Scale) -> List<F64> {
+pub fn shares(effects: [Effect], scale: Scale, fell_back_on_halves: Bool) -> List<F64> {
   claim result.size == effects.size
 
   if scale is :risk_difference { return difference_shares(effects) }
+  ratio_shares(if fell_back_on_halves { with_halves(effects) } else { effects }, scale)
+}
 
+fn ratio_shares(effects: [Effect], scale: Scale) -> List<F64> {
   // A share of the bottoms alone would be 0 for a study that does move the ratio.
   counts = tables(effects, correction_fraction(effects), correction => correction.for_estimate)
   total = totals(counts, scale)
@@ -158,16 +206,23 @@ fn difference_shares(effects: [Effect]) -> List<F64> {
 }
 
 // A ratio that isn't corrected depends on nothing but the counts.
-pub proof fn counts_decide(first: [Effect], second: [Effect], scale: Scale) {
+pub proof fn counts_decide(
+  first: [Effect],
+  second: [Effect],
+  scale: Scale,
+  choice: ZeroCounts,
+  other_choice: ZeroCounts,
+) {
   require scale is not :risk_difference and have_same_counts(first, second)
   require not points_one_way(first)
 
   claim not points_one_way(second)
-  claim if pool(first, scale) returns one and pool(second, scale) returns other {
+  claim if pool(first, scale, choice) returns one
+      and pool(second, scale, other_choice) returns other {
     identical(one, other)
   }
 
-  claim if shares(first, scale) returns one and shares(second, scale) returns other {
+  claim if shares(first, scale, false) returns one and shares(second, scale, false) returns other {
     identical(one, other)
   }
 }

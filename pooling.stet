@@ -213,7 +213,11 @@ pub fn pool(given: [Study], scale: Scale, options: Options = Options {}) -> Anal
   claim if succeeds and options.model is :mantel_haenszel {
     identical(
       result.weighted.map(study => study.weight),
-      mantel_haenszel.shares(result.weighted.map(study => study.effect), scale),
+      mantel_haenszel.shares(
+        result.weighted.map(study => study.effect),
+        scale,
+        result.pooled.fell_back_on_halves,
+      ),
     )
   }
 

@@ -130,7 +130,7 @@ pub proof fn uncorrected_ignores_the_choice(
   prove mantel_haenszel.have_same_counts(ones, others)
   prove mantel_haenszel.points_one_way(ones) == mantel_haenszel.points_one_way(others)
   prove not mantel_haenszel.points_one_way(ones)
-  mantel_haenszel.counts_decide(ones, others, scale)
+  mantel_haenszel.counts_decide(ones, others, scale, :proportional, :half)
   fits.corrections_are_unused(ones, others, scale, shared, halved)
 }
 

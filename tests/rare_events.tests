@@ -129,13 +129,14 @@ test "a result without a study settles for itself whether it's corrected" {
   expect decisive_names(analysis) == ["H", "J"]
 
   rest = analysis.weighted[2].without else panic("two studies are left")
-  expect rest.correction_fraction == 0.5 and is_ratio(rest, 0.05765, 1.67843)
+  expect rest.correction_fraction == 0.5 and is_ratio(rest, 0.08317, 1.43733)
+  expect rest.fell_back_on_halves and not analysis.pooled.fell_back_on_halves
   expect rest == pool(three_trials()[..2], :log_odds_ratio, by_counts).pooled
 }
 
 test "with zeros, the pooled ratio can lie past every study's own" {
   analysis = pool(three_trials()[..2], :log_odds_ratio, by_counts)
-  expect is_ratio(analysis.pooled, 0.05765, 1.67843) and weights(analysis) == [0.3628, 0.6372]
+  expect is_ratio(analysis.pooled, 0.08317, 1.43733) and weights(analysis) == [0.44557, 0.55443]
   expect analysis.weighted.map(study => study.effect.value.exp().round_to(5)) == [0.15579, 0.08864]
   expect is_ratio(pool(three_trials()[..2], :log_odds_ratio, with_halves).pooled, 0.08317, 1.43733)
 }
@@ -157,15 +158,16 @@ test "each subgroup settles its own correction, and they're compared as fixed ef
   expect analysis.pooled == pool(six_trials(), :log_odds_ratio, by_counts).pooled
 
   [north, south] = analysis.subgroups else panic("there are two subgroups")
-  expect north.pooled.correction_fraction == 0.5 and is_ratio(north.pooled, 24.31003, 1.6692)
+  expect north.pooled.correction_fraction == 0.5 and is_ratio(north.pooled, 16.93499, 1.42794)
   expect south.pooled.correction_fraction is none and is_ratio(south.pooled, 2.44613, 0.66778)
+  expect north.pooled.fell_back_on_halves and not south.pooled.fell_back_on_halves
 
   between = analysis.between_subgroups else panic("two subgroups can be compared")
-  expect between.q.round_to(5) == 1.63154 and between.p_value.round_to(5) == 0.20149
+  expect between.q.round_to(5) == 1.50657 and between.p_value.round_to(5) == 0.21966
 
   difference = analysis.difference("north", "south") else panic("both are subgroups")
-  expect difference.estimate.round_to(5) == 2.29638
-  expect difference.standard_error.round_to(5) == 1.79782
+  expect difference.estimate.round_to(5) == 1.93487
+  expect difference.standard_error.round_to(5) == 1.57637
   expect analysis.within_subgroups is none
 }
 
@@ -194,7 +196,7 @@ test "a trial that says almost nothing doesn't make 5 of 5 look certain" {
 test "a share of a correction doesn't make 5 of 5 look certain either" {
   pooled = pool(List.filled(2, trial((5, 5), (700, 1000))), :log_risk_ratio, by_counts).pooled
   expect is_ratio(pooled, 1.42827, 0.09419) and pooled.correction_fraction == 0.5
-  expect pooled.adjusted_group_count == 2
+  expect pooled.adjusted_group_count == 2 and not pooled.fell_back_on_halves
 }
 
 fn ten_trials(last_events: Int) -> List<Study> {
@@ -205,9 +207,12 @@ test "no event where twenty were expected shows an effect" {
   analysis = pool(ten_trials(0), :log_odds_ratio, by_counts)
   expect is_ratio(analysis.pooled, 0.02443, 1.41636) and analysis.pooled.correction_fraction == 0.1
   expect ratios(analysis.pooled) == [0.02443, 0.00152, 0.39219]
-  expect analysis.pooled.p_value.round_to(5) == 0.00877
+  expect analysis.pooled.p_value.round_to(5) == 0.00877 and analysis.pooled.fell_back_on_halves
   expect analysis.weighted.all(study => study.effect.value.exp().round_to(5) == 0.04261)
   expect is_ratio(pool(ten_trials(0), :log_risk_ratio, by_counts).pooled, 0.02492, 1.41559)
+
+  chosen = pool(ten_trials(0), :log_odds_ratio, with_halves).pooled
+  expect is_ratio(chosen, 0.02443, 1.41636) and not chosen.fell_back_on_halves
 }
 
 test "the one trial that weakens the evidence isn't decisive" {
@@ -215,5 +220,30 @@ test "the one trial that weakens the evidence isn't decisive" {
   expect ratios(analysis.pooled)[0] == 0.04905 and decisive_names(analysis).is_empty()
 
   rest = analysis.weighted[9].without else panic("nine studies are left")
-  expect ratios(rest)[0] == 0.02713
+  expect ratios(rest)[0] == 0.02713 and rest.fell_back_on_halves
+}
+
+test "a result doesn't fall back on halves that would turn it around" {
+  given = List.filled(2, trial((0, 10), (1, 1000)))
+  pooled = pool(given, :log_odds_ratio, by_counts).pooled
+  expect ratios(pooled)[0] == 0.33079 and not pooled.fell_back_on_halves
+  expect ratios(pool(given, :log_odds_ratio, with_halves).pooled)[0] == 19.49756
+}
+
+test "a result doesn't fall back on halves that give the same standard error" {
+  given = List.filled(2, trial((0, 1000), (1, 100)))
+  pooled = pool(given, :log_odds_ratio, by_counts).pooled
+  expect is_ratio(pooled, 0.04304, 1.55098) and not pooled.fell_back_on_halves
+  expect pool(given, :log_odds_ratio, with_halves).pooled.standard_error == pooled.standard_error
+}
+
+test "a lone study doesn't fall back on halves" {
+  pooled = pool([trial((0, 100), (20, 1000))], :log_odds_ratio, by_counts).pooled
+  expect is_ratio(pooled, 0.04261, 3.32548) and not pooled.fell_back_on_halves
+}
+
+test "a result still falls back on halves when both p-values are too small for a float" {
+  given = [trial((1000, 1000), (10, 100)), trial((1000, 1000), (1000, 10_000))]
+  pooled = pool(given, :log_risk_ratio, by_counts).pooled
+  expect pooled.p_value == 0.0 and pooled.fell_back_on_halves and ratios(pooled)[0] == 9.97757
 }

@@ -126,8 +126,26 @@ test "a risk ratio that's within rounding of 1 keeps its effect" {
   expect pooled.estimate.is_near(5e-17, 1e-25) and pooled.interval.low > 0.0
 }
 
+// Trials whose counts all point above 1.
+fn without_control_events(drawn: [Drawn]) -> List<Study> {
+  drawn.map(study => from_cells(study.a.digit + 1, study.b.value(), 0, study.d.value() + 1))
+}
+
+test "a result that falls back has just what choosing halves gives" (drawn: List<Drawn>) {
+  given = without_control_events(drawn.first_items(12))
+  scale = each_ratio()
+  analysis = pool(given, scale, by_counts) catch _ { return }
+  if not analysis.pooled.fell_back_on_halves { return }
+
+  chosen = pool(given, scale, with_halves)
+  heterogeneity = analysis.pooled.heterogeneity
+  expect analysis.pooled
+    == Fit { ..chosen.pooled, options: by_counts, heterogeneity, fell_back_on_halves: true }
+  expect weights(analysis) == weights(chosen)
+}
+
 test "the default correction never turns studies that agree around" (drawn: List<Drawn>) {
-  given = drawn.map(study => from_cells(study.a.digit + 1, study.b.value(), 0, study.d.value() + 1))
+  given = without_control_events(drawn)
   if given.is_empty() { return }
   pooled = pool(given, each_ratio(), by_counts).pooled
   expect pooled.correction_fraction == 1.0 / F64(given.size) and pooled.estimate > 0.0

@@ -1,5 +1,5 @@
 // Checks Mantel and Haenszel's model against its formulas, written out apart from the package's.
-import pooling { Added, Effect, Fit, Options, Scale, Study, pool }
+import pooling { Added, Effect, Fit, Options, Scale, Study, ZeroCounts, pool }
 import ./helpers { trial }
 
 // Small counts, so that zeros and counts that all point one way are common.
@@ -25,6 +25,7 @@ data Expected {
   weights: List<F64>,
   fraction: F64?,
   adjusted_groups: Int = 0,
+  fell_back: Bool = false,
 }
 
 fn agrees(got: F64, expected: F64) -> Bool { got.is_near(expected, 1e-10 * (1.0 + expected.abs())) }
@@ -81,28 +82,41 @@ fn difference(rows: [Row]) -> Expected {
   }
 }
 
-fn textbook(rows: [Row], scale: Scale) -> Expected {
+fn textbook(rows: [Row], scale: Scale, policy: ZeroCounts) -> Expected {
   if scale is :risk_difference { return difference(rows) }
   is_odds = scale is :log_odds_ratio
-  if rows.sum(row => row.a * row.d) > 0.0 and rows.sum(row => row.b * row.c) > 0.0 {
-    return ratio(rows, is_odds)
-  }
+  (ad, bc) = (rows.sum(row => row.a * row.d), rows.sum(row => row.b * row.c))
+  if ad > 0.0 and bc > 0.0 { return ratio(rows, is_odds) }
 
   for_estimate = rows.map(row => row.plus(row.own.correction?.for_estimate, rows.size))
   for_error = rows.map(row => row.plus(row.own.correction?.for_standard_error, rows.size))
-  Expected {
+  recorded = Expected {
     ..ratio(for_estimate, is_odds),
     variance: ratio(for_error, is_odds).variance,
     fraction: 1.0 / F64(rows.size),
+  }
+
+  halved =
+    ratio(rows.map(row => row.plus(Added { treated: 0.5, control: 0.5 }, rows.size)), is_odds)
+  falls_back = policy is :proportional
+    and rows.size >= 2
+    and halved.estimate * (ad - bc) > 0.0
+    and halved.variance < recorded.variance
+    and halved.estimate.powi(2) / halved.variance > recorded.estimate.powi(2) / recorded.variance
+  if falls_back {
+    Expected { ..halved, fraction: recorded.fraction, fell_back: true }
+  } else {
+    recorded
   }
 }
 
 // All else has to be what the plain fixed effect gives.
 fn expect_fit(got: Fit, plain: Fit, rows: [Row], scale: Scale) {
-  expected = textbook(rows, scale)
+  expected = textbook(rows, scale, plain.options.zero_counts)
   expect agrees(got.estimate, expected.estimate) and got.correction_fraction == expected.fraction
   expect agrees(got.standard_error.powi(2) / expected.variance, 1.0)
   expect got.adjusted_group_count == expected.adjusted_groups
+  expect got.fell_back_on_halves == expected.fell_back
   expect got.study_count == rows.size and got.heterogeneity == plain.heterogeneity
 
   alone = pool([as_estimate("", got)], :fisher_z, plain.options).pooled
@@ -153,7 +167,7 @@ fn expect_textbook(tables: [(Int, Int, Int, Int)], scale: Scale, chosen: Options
   expect analysis.excluded == plain.excluded
   expect_fit(analysis.pooled, plain.pooled, rows, scale)
 
-  weights = textbook(rows, scale).weights
+  weights = textbook(rows, scale, chosen.zero_counts).weights
   for i, study in analysis.weighted {
     expect study.effect == rows[i].own and agrees(study.weight, weights[i])
     expect study.is_decisive == (shows_effect(study.without) != shows_effect(analysis.pooled))
