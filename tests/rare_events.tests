@@ -1,6 +1,6 @@
 // Worked examples of Mantel and Haenszel's model.
-import pooling { Added, Analysis, Fit, Options, Sample, Study, pool }
-import ./helpers { bcg_trials, heterogeneity, trial }
+import pooling { Added, Analysis, Fit, Model, Options, Sample, Scale, Study, ZeroCounts, pool }
+import ./helpers { bcg_trials, heterogeneity, models_for_estimates, trial }
 
 const by_counts = Options { model: :mantel_haenszel }
 const with_halves = Options { ..by_counts, zero_counts: :half }
@@ -108,7 +108,7 @@ test "a study that isn't given as counts is excluded, and counts are excluded as
 
 test "on a scale that counts can't be put on, there's nothing to pool" {
   sample = Sample { mean: 1.0, standard_deviation: 1.0, size: each(1, 9) }
-  (study, scale): (Study, pooling.Scale) = each(
+  (study, scale): (Study, Scale) = each(
     (Study.correlation("", 0.5, 100), :fisher_z),
     (Study.means("", "g", sample, sample), :mean_difference("g")),
   )
@@ -246,4 +246,40 @@ test "a result still falls back on halves when both p-values are too small for a
   given = [trial((1000, 1000), (10, 100)), trial((1000, 1000), (1000, 10_000))]
   pooled = pool(given, :log_risk_ratio, by_counts).pooled
   expect pooled.p_value == 0.0 and pooled.fell_back_on_halves and ratios(pooled)[0] == 9.97757
+}
+
+fn cured_and_mixed() -> List<Study> {
+  [named("cured", (1000, 1000), (1000, 1000)), named("mixed", (10, 20), (18, 20))]
+}
+
+test "a trial in which everybody was cured counts toward a risk ratio" {
+  analysis = pool(cured_and_mixed(), :log_risk_ratio, by_counts)
+  expect weights(analysis) == [0.98621, 0.01379] and decisive_names(analysis) == ["mixed"]
+  expect ratios(analysis.pooled) == [0.99214, 0.9858, 0.99852]
+  expect analysis.pooled.correction_fraction is none and analysis.pooled.adjusted_group_count == 2
+
+  own = analysis.weighted[0].effect
+  expect own.value == 0.0 and own.standard_error.round_to(5) == 0.001 and own.correction is not none
+
+  options = Options { ..by_counts, zero_counts: :exclude }
+  expect reasons(pool(cured_and_mixed(), :log_risk_ratio, options)) == ["cured zero_count"]
+}
+
+test "it's still left out of odds, and under the other models" {
+  (scale, model): (Scale, Model) =
+    each((:log_odds_ratio, each(Model.all)), (:log_risk_ratio, each(models_for_estimates)))
+
+  options = Options { model, zero_counts: each(ZeroCounts.all) }
+  expect reasons(pool(cured_and_mixed(), scale, options)) == ["cured only_events"]
+}
+
+test "trials in which everybody was cured give a risk ratio of 1" {
+  first = trial((10, 10), (30, 30))
+  alone = pool([first], :log_risk_ratio, by_counts).pooled
+  expect is_ratio(alone, 1.0, 0.0697) and alone.correction_fraction == 1.0
+
+  both = pool([first, trial((20, 20), (20, 20))], :log_risk_ratio, by_counts)
+  expect is_ratio(both.pooled, 1.0, 0.04177) and both.pooled.correction_fraction == 0.5
+  expect weights(both) == [0.42857, 0.57143]
+  expect both.pooled.adjusted_group_count == 4 and not both.pooled.fell_back_on_halves
 }
