@@ -245,3 +245,14 @@ pub spec fn points_one_way(effects: [Effect]) -> Bool {
         and (treated.total - treated.events <= 0 or control.events <= 0)
     }
 }
+
+// Whether the counts' top and bottom are both 0.
+pub spec fn adds_nothing(counts: Counts, scale: Scale) -> Bool {
+  (a, n) = (counts.treated.events, counts.treated.total)
+  (c, m) = (counts.control.events, counts.control.total)
+  if scale is :log_odds_ratio {
+    a * (m - c) == 0 and (n - a) * c == 0
+  } else {
+    a * m == 0 and c * n == 0
+  }
+}

@@ -416,6 +416,14 @@ fn admit(evidence: Evidence, scale: Scale, options: Options) -> Effect fails Exc
     evidence.effect_on(scale, options.zero_counts) fails plain and fails reason and reason == plain
   }
 
+  // Mantel and Haenszel's model never says that counts have no ratio if they'd move the pooled one.
+  claim if options.model is :mantel_haenszel
+      and evidence is :counts(counts)
+      and fails reason
+      and reason is :no_events | :only_events {
+    mantel_haenszel.adds_nothing(counts, scale)
+  }
+
   is_refused = options.model is :mantel_haenszel and evidence is not :counts(_)
   effect = evidence.effect_on(scale, options.zero_counts) catch reason {
     fail if is_refused and reason is not :incompatible_scale { :needs_counts } else { reason }
