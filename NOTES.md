@@ -35,7 +35,7 @@
 - Hedges' g uses the factor 1 - 3 / (4 df - 1), and the variance 1/n1 + 1/n2 + g² / (2 (n1 + n2)).
 - A study needs at least two subjects in each group for means, and four pairs for a correlation. A correlation of exactly 1 or -1 is excluded.
 - The default correction for a zero count adds each group's share of the subjects, because adding 0.5 can turn an effect around when the groups differ in size. Its cost is that a small group with a zero counts for very little: 0 of 10 against 500 of 1,000 has a log odds ratio of -6.9 with a standard error of 10, where `:half` gives -3.0 and 1.4.
-- A study in which nobody had the event, or everybody did, is excluded from a ratio, but counts toward a risk difference, unless `zero_counts` is `:exclude`.
+- A study in which nobody had the event, or everybody did, is excluded from a ratio, but counts toward a risk difference, unless `zero_counts` is `:exclude`. The one exception is in Mantel and Haenszel's risk ratios, where a study in which everybody had the event is like any other with a zero count.
 - An estimate of a risk difference is excluded if it's beyond 1 or -1. Intervals aren't cut off there.
 - A risk difference is never corrected itself. With a zero count, only its standard error is, by adding 0.5.
 - A study with no subgroup counts toward the pooled effect. Subgroups' names are compared letter for letter.
@@ -47,7 +47,7 @@
   - The test's p-value is that of Q over its degrees of freedom, in the F distribution with those and the spare count. A difference uses Student's t with the spare count.
   - If the spare count is 0, there's no test and no difference, but the subgroups are still listed.
 - Mantel and Haenszel's model is a fixed effect for odds ratios, risk ratios and risk differences. Say that a of n treated subjects had the event and b didn't, c of m controls had it and d didn't, and N is n + m:
-  - Counts are excluded as under the other models. Each study's own estimate, standard error and correction are the same too, and disagreement is measured from those.
+  - Counts are excluded as under the other models, except that a risk ratio keeps a study in which everybody had the event. Each study's own estimate, standard error and correction are the same too, and disagreement is measured from those.
   - A ratio is the sum of tops over the sum of bottoms, from the uncorrected counts. They're ad/N and bc/N for odds, and am/N and cn/N for risks. Its logarithm's variance is Robins, Breslow and Greenland's for odds. For risks it's the sum of (a·n·d + c·m·b)/N², over the product of the two sums.
   - In a risk ratio of two or more studies, corrected or not, a group with nothing but events has its b or d taken as 0.5 in a·n·d + c·m·b, and nowhere else. Each result counts those groups, even one whose b or d is multiplied by 0.
   - A study's weight in a ratio is the mean of its share of the tops and its share of the bottoms.

@@ -35,7 +35,8 @@ pub fn Study.counts(name: Str, treated: Arm, control: Arm) -> Study {
   Study { name, evidence: :counts(Counts { treated, control }) }
 }
 
-fn Counts.effect_on(self, scale: Scale, zero_counts: ZeroCounts) -> Effect fails Exclusion {
+fn Counts.effect_on(self, scale: Scale, zero_counts: ZeroCounts, keeps_only_events: Bool) -> Effect
+    fails Exclusion {
   measure: Measure = match scale {
     :log_odds_ratio => :odds_ratio
     :log_risk_ratio => :risk_ratio
@@ -46,10 +47,14 @@ fn Counts.effect_on(self, scale: Scale, zero_counts: ZeroCounts) -> Effect fails
   @treated.validate()
   @control.validate()
 
-  // Any ratio here would come from the correction alone, and not from the study.
+  // These ratios would come from the correction alone, apart from the risk ratio of two groups with
+  // nothing but events. That's 1, but only its correction gives it a standard error.
   if measure is not :risk_difference {
     if @treated.events == 0 and @control.events == 0 { fail :no_events }
-    if @treated.has_only_events() and @control.has_only_events() { fail :only_events }
+    is_kept = keeps_only_events and measure is :risk_ratio
+    if @treated.has_only_events() and @control.has_only_events() and not is_kept {
+      fail :only_events
+    }
   }
 
   correction = @correction(measure, zero_counts)
@@ -126,14 +131,15 @@ fn Cells.variance(self, measure: Measure) -> F64 {
 
 // The claims are written in terms of this definition, which the code doesn't use.
 
-spec fn Counts.has_fault(self, reason: Exclusion, scale: Scale) -> Bool {
+spec fn Counts.has_fault(self, reason: Exclusion, scale: Scale, keeps_only_events: Bool) -> Bool {
   arms = [@treated, @control]
   is_ratio = scale is :log_odds_ratio | :log_risk_ratio
   match reason {
     :impossible_value => any arm in arms { arm.events < 0 or arm.events > arm.total }
     :too_few_subjects => any arm in arms { arm.total < 1 }
     :no_events => is_ratio and every arm in arms { arm.events == 0 }
-    :only_events => is_ratio and every arm in arms { arm.events == arm.total }
+    :only_events => (scale is :log_odds_ratio or (is_ratio and not keeps_only_events))
+      and every arm in arms { arm.events == arm.total }
     else => false
   }
 }

@@ -407,9 +407,18 @@ fn screen(given: [Study], scale: Scale, options: Options) -> (List<Accepted>, Li
 // Returns the effect that the evidence has in this analysis, or fails with the reason to exclude
 // it.
 fn admit(evidence: Evidence, scale: Scale, options: Options) -> Effect fails Exclusion {
-  // Only an incompatible scale comes before the need for counts, and nothing else is changed.
+  // Only an incompatible scale comes before the need for counts. A risk ratio takes a trial in
+  // which everybody had the event like any other with a zero count, and nothing else is changed.
   claim if options.model is :mantel_haenszel and evidence is not :counts(_) {
     if evidence.is_compatible(scale) { fails :needs_counts } else { fails :incompatible_scale }
+  } else if options.model is :mantel_haenszel
+      and scale is :log_risk_ratio
+      and evidence.effect_on(scale, options.zero_counts) fails :only_events {
+    if options.zero_counts is :exclude {
+      fails :zero_count
+    } else {
+      succeeds or fails :out_of_range
+    }
   } else if evidence.effect_on(scale, options.zero_counts) returns plain {
     succeeds and identical(result, plain)
   } else {
@@ -424,8 +433,11 @@ fn admit(evidence: Evidence, scale: Scale, options: Options) -> Effect fails Exc
     mantel_haenszel.adds_nothing(counts, scale)
   }
 
+  // Under the other models, weighting trials with nothing but events would pull a risk ratio too
+  // near 1.
+  keeps_only_events = options.model is :mantel_haenszel
   is_refused = options.model is :mantel_haenszel and evidence is not :counts(_)
-  effect = evidence.effect_on(scale, options.zero_counts) catch reason {
+  effect = evidence.effect_on(scale, options.zero_counts, keeps_only_events) catch reason {
     fail if is_refused and reason is not :incompatible_scale { :needs_counts } else { reason }
   }
 

@@ -1,12 +1,20 @@
-import pooling { Added, Arm, Correction, Effect, Options, Scale, Study, ZeroCounts, pool }
+import pooling { Added, Arm, Correction, Effect, Model, Options, Scale, Study, ZeroCounts, pool }
 import ./helpers { bcg_trials, heterogeneity, trial }
 
 const nothing = Added { treated: 0.0, control: 0.0 }
 const halves = Added { treated: 0.5, control: 0.5 }
 
 // Fails with the reason if the study is excluded.
-fn effect(study: Study, scale: Scale, zero_counts: ZeroCounts = :proportional) -> Effect {
-  analysis = pool([study], scale, Options { zero_counts }) catch e { fail e.excluded[0].reason }
+fn effect(
+  study: Study,
+  scale: Scale,
+  zero_counts: ZeroCounts = :proportional,
+  model: Model = :random,
+) -> Effect {
+  analysis = pool([study], scale, Options { zero_counts, model }) catch e {
+    fail e.excluded[0].reason
+  }
+
   analysis.weighted[0].effect
 }
 
@@ -122,16 +130,18 @@ fn expect_recorded_correction(counts: Table, scale: Scale, policy: ZeroCounts) {
   study = trial((a, a + b), (c, c + d))
   has_zero = [a, b, c, d].has(0)
   is_ratio = scale is not :risk_difference
+  model: Model = each(:random, :mantel_haenszel)
+  keeps_only_events = model is :mantel_haenszel and scale is :log_risk_ratio
   if a + b == 0
       or c + d == 0
-      or (is_ratio and (a + c == 0 or b + d == 0))
+      or (is_ratio and (a + c == 0 or (b + d == 0 and not keeps_only_events)))
       or (has_zero and policy is :exclude) {
-    expect effect(study, scale, policy) fails _
+    expect effect(study, scale, policy, model) fails _
     return
   }
 
   // The record alone is enough to work the effect out again.
-  got = effect(study, scale, policy)
+  got = effect(study, scale, policy, model)
   for_estimate = got.correction?.for_estimate else nothing
   for_error = got.correction?.for_standard_error else nothing
   variance = textbook(counts, for_error, scale).1
@@ -145,7 +155,7 @@ fn expect_recorded_correction(counts: Table, scale: Scale, policy: ZeroCounts) {
   shares = Added { treated: F64(a + b) / subjects, control: F64(c + d) / subjects }
   if is_ratio and policy is :proportional {
     expect for_estimate == shares and (for_error == shares or for_error == halves)
-    expect got.standard_error >= effect(study, scale, :half).standard_error
+    expect got.standard_error >= effect(study, scale, :half, model).standard_error
     expect variance >= textbook(counts, shares, scale).1 * (1.0 - 1e-9)
   } else {
     expect for_estimate == if is_ratio { halves } else { nothing }

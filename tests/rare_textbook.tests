@@ -135,6 +135,25 @@ fn shows_effect(pooled: Fit?) -> Bool {
   pooled is some(fit) and (fit.interval.low > 0.0 or fit.interval.high < 0.0)
 }
 
+// The plain fixed effect refuses a risk ratio where everybody had the event, so it's given that
+// trial's own effect, which tests/counts.tests checks. If zero counts are excluded, it's given
+// another trial with a zero.
+fn stand_in(study: Study, scale: Scale, options: Options) -> Study {
+  :counts(counts) = study.evidence else panic("it's a trial")
+  is_full = [counts.treated, counts.control].all(arm => arm.total > 0 and arm.events == arm.total)
+  if not (is_full and scale is :log_risk_ratio) { return study }
+  if options.zero_counts is :exclude {
+    return Study { ..study, evidence: trial((1, 1), (1, 2)).evidence }
+  }
+
+  own = own_effect(study, scale, options)
+  Study { ..study, evidence: Study.estimate("", scale, own.value, own.standard_error).evidence }
+}
+
+fn own_effect(study: Study, scale: Scale, options: Options) -> Effect {
+  pool([study], scale, options).weighted[0].effect
+}
+
 // Deals the tables into three subgroups, pools them and checks all of the result.
 fn expect_textbook(tables: [(Int, Int, Int, Int)], scale: Scale, chosen: Options) {
   given = List.filled_by(tables.size, i => {
@@ -144,13 +163,14 @@ fn expect_textbook(tables: [(Int, Int, Int, Int)], scale: Scale, chosen: Options
 
   options = Options { ..chosen, model: :mantel_haenszel }
   fixed = Options { ..chosen, model: :fixed }
-  plain = pool(given, scale, fixed) catch failure {
+  plain = pool(given.map(study => stand_in(study, scale, options)), scale, fixed) catch failure {
     expect pool(given, scale, options) fails pooling.NothingToPool { excluded: failure.excluded }
     return
   }
 
   rows = plain.weighted.map(study => {
     (a, b, c, d) = tables[study.position]
+    is_stand_in = study.effect.counts is none
     Row {
       a: F64(a),
       b: F64(b),
@@ -158,7 +178,11 @@ fn expect_textbook(tables: [(Int, Int, Int, Int)], scale: Scale, chosen: Options
       d: F64(d),
       is_treated_full: b == 0,
       is_control_full: d == 0,
-      own: study.effect,
+      own: if is_stand_in {
+        own_effect(given[study.position], scale, options)
+      } else {
+        study.effect
+      },
       subgroup: study.subgroup,
     }
   })
@@ -223,6 +247,7 @@ const with_zeros: List<(Int, Int, Int, Int)> = [
   (40, 60, 7, 0),
   (5, 0, 0, 2),
   (9, 591, 1, 199),
+  (10, 0, 30, 0),
 ]
 
 test "wherever two studies' zeros are, they agree with the textbook" {
