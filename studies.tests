@@ -155,7 +155,7 @@ test "means that can't be weighted say why" {
   expect means_on(:mean_difference("Points"), tutored, untutored) fails :incompatible_scale
   expect means_on(:log_odds_ratio, tutored, untutored) fails :incompatible_scale
 
-  scale: Scale = each(:mean_difference("points"), :standardized_mean_difference)
+  scale = each_means_scale()
   flat = Sample { ..tutored, standard_deviation: 0.0 }
   negative = Sample { ..tutored, standard_deviation: -1.0 }
   expect means_on(scale, Sample { ..tutored, mean: F64.nan() }, untutored) fails :not_finite
@@ -163,6 +163,24 @@ test "means that can't be weighted say why" {
   expect means_on(scale, negative, untutored) fails :impossible_value
   expect means_on(scale, flat, flat) fails :no_variation
   expect means_on(scale, Sample { ..tutored, mean: 1e308 }, untutored) fails :out_of_range
+}
+
+fn each_means_scale() -> Scale {
+  each(:mean_difference("points"), :standardized_mean_difference)
+}
+
+fn six(mean: F64, standard_deviation: F64) -> Sample {
+  Sample { mean, standard_deviation, size: 6 }
+}
+
+test "a spread of up to 1e-14 of its own mean's size is no variation" {
+  scale = each_means_scale()
+  expect means_on(scale, six(0.1, 1.7e-17), six(0.1, 1.7e-17)) fails :no_variation
+  expect means_on(scale, six(-1.0, 1e-14), six(-1.0, 1e-14)) fails :no_variation
+  expect means_on(scale, six(-1.0, 2e-14), six(-1.0, 2e-14)) succeeds
+  expect means_on(scale, six(3e-20, 1e-20), six(1e-20, 1e-20)) succeeds
+  expect means_on(scale, six(1e6, 1e-9), six(0.0, 0.0)) fails :no_variation
+  expect means_on(scale, six(1e6, 1e-9), six(1.0, 1e-9)) succeeds
 }
 
 test "a spread that's tiny, but isn't zero, is out of range" {

@@ -1,4 +1,4 @@
-import pooling { Excluded, Interval, NothingToPool, Options, Study, pool }
+import pooling { Excluded, Interval, NothingToPool, Options, Sample, Study, pool }
 import ./helpers { grams, in_grams, spans }
 
 const fixed = Options { model: :fixed }
@@ -46,6 +46,24 @@ test "a study that can't be pooled is excluded with its reason, and changes noth
     Excluded { position: 0, name: "ounces", reason: :incompatible_scale },
     Excluded { position: 2, name: "blank", reason: :not_finite },
   ]
+}
+
+const rounded = Sample { mean: 0.1, standard_deviation: 1.7e-17, size: 6 }
+
+fn three_labs_and(treated: Sample, control: Sample) -> List<Study> {
+  in_grams(List.filled(3, (1.0, 0.13))) + [Study.means("fourth", "g", treated, control)]
+}
+
+test "a lab whose only variation is rounding doesn't take all the weight" {
+  analysis = pool(three_labs_and(rounded, rounded), grams(), fixed)
+  expect analysis.excluded == [Excluded { position: 3, name: "fourth", reason: :no_variation }]
+  expect analysis.pooled.estimate == 1.0 and analysis.pooled.standard_error.round_to(5) == 0.07506
+}
+
+test "a lab is weighted if one of its groups really varies" {
+  varied = Sample { ..rounded, standard_deviation: 0.3 }
+  analysis = pool(three_labs_and(rounded, varied), grams(), fixed)
+  expect analysis.excluded.is_empty() and analysis.pooled.estimate.round_to(5) == 0.72698
 }
 
 test "with nothing to pool, the failure has the reasons" {
