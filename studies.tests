@@ -183,6 +183,33 @@ test "a spread of up to 1e-14 of its own mean's size is no variation" {
   expect means_on(scale, six(1e6, 1e-9), six(1.0, 1e-9)) succeeds
 }
 
+// Summarizes readings by the plain formulas, as a caller would.
+fn summary_of(readings: [F64]) -> Sample {
+  mean = readings.sum() / F64(readings.size)
+  squares = readings.sum(reading => (reading - mean).powi(2))
+  Sample {
+    mean,
+    standard_deviation: (squares / F64(readings.size - 1)).sqrt(),
+    size: readings.size,
+  }
+}
+
+// The rounding of a plain sum grows with its length, and can pass the limit beyond these sizes.
+type Repeats = Int where 2 <= it <= 100
+type Places = Int where -30 <= it <= 30
+data Stuck { digits: i32, places: Places, repeats: Repeats }
+
+fn Stuck.readings(self) -> List<F64> { List.filled(@repeats, F64(@digits) / 10.0.powi(@places)) }
+
+test "readings vary only if one of them differs" (first: Stuck, second: Stuck) {
+  scale = each_means_scale()
+  (treated, control) = (summary_of(first.readings()), summary_of(second.readings()))
+  expect means_on(scale, treated, control) fails :no_variation
+
+  changed = summary_of(first.readings() + Stuck { ..first, digits: first.digits ^ 1 }.readings())
+  expect means_on(:mean_difference("points"), changed, control) succeeds
+}
+
 test "a spread that's tiny, but isn't zero, is out of range" {
   narrow = Sample { mean: 1.0, standard_deviation: each(1e-60, 5e-324), size: 9 }
   expect means_on(:mean_difference("points"), narrow, narrow) fails :out_of_range
