@@ -34,6 +34,7 @@
 - The range for the next study uses Student's t with two degrees of freedom fewer than there are studies, under both random models.
 - Hedges' g uses the factor 1 - 3 / (4 df - 1), and the variance 1/n1 + 1/n2 + g² / (2 (n1 + n2)).
 - A study needs at least two subjects in each group for means, and four pairs for a correlation. A correlation of exactly 1 or -1 is excluded.
+- On both scales for means, a study is excluded for having no variation when each group's standard deviation is at most 1e-14 of the size of its own mean. A standard error that's given with an estimate is taken at its word.
 - The default correction for a zero count adds each group's share of the subjects, because adding 0.5 can turn an effect around when the groups differ in size. Its cost is that a small group with a zero counts for very little: 0 of 10 against 500 of 1,000 has a log odds ratio of -6.9 with a standard error of 10, where `:half` gives -3.0 and 1.4.
 - A study in which nobody had the event, or everybody did, is excluded from a ratio, but counts toward a risk difference, unless `zero_counts` is `:exclude`. The one exception is in Mantel and Haenszel's risk ratios, where a study in which everybody had the event is like any other with a zero count.
 - An estimate of a risk difference is excluded if it's beyond 1 or -1. Intervals aren't cut off there.

@@ -10,6 +10,9 @@ pub data Means { unit: Text, treated: Sample, control: Sample }
 // Pearson's correlation among this many pairs.
 pub data Correlation { coefficient: F64, pairs: Int }
 
+// A standard deviation up to this fraction of its mean is what rounding makes of equal readings.
+const rounding_spread = 1e-14
+
 // A study that compares two means. It can be pooled as a difference in its own unit, or as a
 // standardized difference.
 pub fn Study.means(name: Str, unit: Str, treated: Sample, control: Sample) -> Study {
@@ -30,9 +33,7 @@ fn Means.effect_on(self, scale: Scale) -> Effect fails Exclusion {
 
   @treated.validate()
   @control.validate()
-  if @treated.standard_deviation == 0.0 and @control.standard_deviation == 0.0 {
-    fail :no_variation
-  }
+  if @treated.is_constant() and @control.is_constant() { fail :no_variation }
 
   if is_standardized { @hedges_g() } else { @difference() }
 }
@@ -42,6 +43,8 @@ fn Sample.validate(self) fails Exclusion {
   if @standard_deviation < 0.0 { fail :impossible_value }
   if @size < 2 { fail :too_few_subjects }
 }
+
+fn Sample.is_constant(self) -> Bool { @standard_deviation <= rounding_spread * @mean.abs() }
 
 fn Sample.standard_error(self) -> F64 { @standard_deviation / F64(@size).sqrt() }
 
@@ -87,7 +90,7 @@ spec fn Means.has_fault(self, reason: Exclusion) -> Bool {
     }
     :impossible_value => any group in groups { group.standard_deviation < 0.0 }
     :too_few_subjects => any group in groups { group.size <= 1 }
-    :no_variation => every group in groups { group.standard_deviation == 0.0 }
+    :no_variation => every group in groups { group.standard_deviation <= 1e-14 * group.mean.abs() }
     else => false
   }
 }

@@ -48,7 +48,7 @@ pub Exclusion is Shown {
       :error_not_positive => "its standard error is zero or negative"
       :impossible_value => "one of its numbers is impossible for what it measures"
       :too_few_subjects => "it has too few subjects to give a standard error"
-      :no_variation => "both of its standard deviations are zero"
+      :no_variation => "both of its standard deviations are zero, apart from rounding"
       :perfect_correlation => "a perfect correlation is infinite as Fisher's z"
       :no_events => "neither group had an event, so there's no ratio"
       :only_events => "every subject had the event, so there's no ratio"

@@ -210,9 +210,12 @@ test "readings vary only if one of them differs" (first: Stuck, second: Stuck) {
   expect means_on(:mean_difference("points"), changed, control) succeeds
 }
 
-test "a spread that's tiny, but isn't zero, is out of range" {
-  narrow = Sample { mean: 1.0, standard_deviation: each(1e-60, 5e-324), size: 9 }
+test "a spread that's tiny, but isn't zero or rounding, is out of range" {
+  narrow = Sample { mean: 0.0, standard_deviation: each(1e-60, 5e-324), size: 9 }
   expect means_on(:mean_difference("points"), narrow, narrow) fails :out_of_range
+
+  constant = Sample { ..narrow, mean: 1.0 }
+  expect means_on(:mean_difference("points"), constant, constant) fails :no_variation
 }
 
 fn correlation_on(scale: Scale, coefficient: F64, pairs: Int) -> Effect {
