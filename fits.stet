@@ -85,6 +85,20 @@ pub fn fit(effects: [Effect], scale: Scale, options: Options) -> Fit {
     result.correction_fraction is none
   }
 
+  // Every group with nothing but events is on record, wherever the variance allows for it.
+  claim if options.model is :mantel_haenszel and scale is :log_risk_ratio and effects.size >= 2 {
+    result.adjusted_group_count == mantel_haenszel.full_group_count(effects)
+  } else {
+    result.adjusted_group_count == 0
+  }
+
+  // Only a corrected ratio falls back, under the default correction, and never a lone study's.
+  claim if result.fell_back_on_halves {
+    result.correction_fraction is not none
+      and options.zero_counts is :proportional
+      and effects.size >= 2
+  }
+
   // A study is capped only if one is above the cap, and the count comes from this result's effects.
   claim if has_nothing_to_cap(effects, result) { result.capped_count == 0 }
 
@@ -292,6 +306,28 @@ pub proof fn corrections_are_unused(
   prove identical(first, second)
     or (first.any(effect => effect.correction is not none)
       and second.any(effect => effect.correction is not none))
+}
+
+// Falling back on halves never turns a ratio against its counts, or raises its p-value. A result
+// that doesn't say it fell back has the standard error that its studies' records give.
+pub proof fn falling_back_does_no_harm(effects: [Effect], scale: Scale, options: Options) {
+  require options.model is :mantel_haenszel and scale is not :risk_difference
+  require not effects.is_empty()
+
+  claim if fit(effects, scale, options) returns got and got.fell_back_on_halves {
+    mantel_haenszel.is_borne_out(got.estimate, effects)
+  }
+
+  claim if fit(effects, scale, options) returns got
+      and mantel_haenszel.pool_ratios(effects, scale) returns recorded {
+    if got.fell_back_on_halves {
+      got.standard_error < recorded.standard_error
+        and got.p_value
+          <= Distribution.normal.two_sided_p(recorded.estimate / recorded.standard_error)
+    } else {
+      identical(got.standard_error, recorded.standard_error)
+    }
+  }
 }
 
 // A result in which no study was capped is the one that there would be with no cap.

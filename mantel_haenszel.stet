@@ -64,7 +64,8 @@ fn Pooled.is_sharper_than(self, other: Pooled) -> Bool {
     and distance.abs() > other_distance.abs()
 }
 
-fn pool_ratios(effects: [Effect], scale: Scale) -> Pooled {
+// Pools odds or risks, using no correction but those that the effects have on record.
+pub fn pool_ratios(effects: [Effect], scale: Scale) -> Pooled {
   fraction = correction_fraction(effects)
   for_estimate = tables(effects, fraction, correction => correction.for_estimate)
   for_error = tables(effects, fraction, correction => correction.for_standard_error)
@@ -244,6 +245,33 @@ pub spec fn points_one_way(effects: [Effect]) -> Bool {
       effect.counts is some(Counts { treated, control })
         and (treated.total - treated.events <= 0 or control.events <= 0)
     }
+}
+
+// Whether the logarithm is above 0, some study's ad is too and no study's bc is, or the reverse.
+pub spec fn is_borne_out(estimate: F64, effects: [Effect]) -> Bool {
+  has_ad = any effect in effects {
+    effect.counts is some(Counts { treated, control })
+      and treated.events > 0
+      and control.total - control.events > 0
+  }
+
+  has_bc = any effect in effects {
+    effect.counts is some(Counts { treated, control })
+      and treated.total - treated.events > 0
+      and control.events > 0
+  }
+
+  (estimate > 0.0 and has_ad and not has_bc) or (estimate < 0.0 and has_bc and not has_ad)
+}
+
+// How many groups have nothing but events.
+pub spec fn full_group_count(effects: [Effect]) -> Int {
+  effects.count(
+    effect => effect.counts is some(Counts { treated, .. }) and treated.events == treated.total
+  )
+    + effects.count(
+      effect => effect.counts is some(Counts { control, .. }) and control.events == control.total
+    )
 }
 
 // Whether the counts' top and bottom are both 0.
