@@ -41,12 +41,14 @@ demo/main.stet is a longer program, with counts and subgroups.
 
 `study.in_subgroup("north")` labels one. Effects are treated against control, and 0 means no effect on every scale. Units have to match letter for letter, and aren't converted. An estimate or a standard error over 1e50, or a standard error under 1e-50, is excluded, since the sums might not fit in a float.
 
+**With counts, the default model can show an effect that isn't there.** Take 20 trials of 20 treated subjects against 200 controls, with no true effect. In simulations at a risk of 5% or 95%, the default showed one in over a third of runs, and on some scales in over half. Mantel and Haenszel's model showed one in about 5%. So choose `Options { model: :mantel_haenszel }` whenever groups have few events or few non-events, above all if their sizes differ. See [Rare events](#rare-events).
+
 ## Options
 Pass them as in `pooling.pool(studies, scale, pooling.Options { model: :fixed })`. The default is listed first.
 
 | Option | Values |
 |-|-|
-| `model` | `:random`, `:fixed`, `:random_hartung_knapp`, whose wider interval is safer with few studies, or `:mantel_haenszel`, for counts of rare events |
+| `model` | `:random`, `:fixed`, `:random_hartung_knapp`, whose wider interval is safer with few studies, or `:mantel_haenszel`, for counts with few events or few non-events |
 | `estimator` | `:reml`, `:der_simonian_laird` or `:paule_mandel`, for the variance between studies |
 | `confidence` | 0.95, or any number between 0 and 1 |
 | `zero_counts` | `:proportional` adds each group's share of the subjects to its counts, and never gives a smaller standard error than `:half`, which adds 0.5. `:exclude` leaves the study out |
@@ -94,7 +96,7 @@ One lab that understates its error can take nearly all the weight. `Options { ca
 Mantel and Haenszel's model takes no notice of the cap.
 
 ## Rare events
-Choose `Options { model: :mantel_haenszel }` when you have counts, and the event is so rare that many studies have a zero. The other models weight each study's corrected estimate, which then bends the answer. In 5,000 simulations of 30 trials, each of 600 treated subjects and 200 controls whose risk is 0.5%:
+Choose `Options { model: :mantel_haenszel }` when you have counts, and groups have few events or few non-events. The other models weight each study's corrected estimate, which then bends the answer. In 5,000 simulations of 30 trials, each of 600 treated subjects and 200 controls whose risk is 0.5%:
 
 | | `:mantel_haenszel` | `:fixed` |
 |-|-:|-:|

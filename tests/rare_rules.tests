@@ -232,3 +232,17 @@ test "with rare events and no true effect, a risk difference seldom shows one" {
 
   expect F64(alarms) / 2000.0 <= 0.05
 }
+
+// README.md advises this model here, where the default shows an effect in over a third of runs. The
+// true rates are about 4%.
+test "with few events or few non-events in unequal groups, an effect is seldom shown by chance" {
+  set_time_limit(120s)
+  (risk, scale) = (each(0.05, 0.95), each_scale())
+  var rng = random.new(1), alarms = 0
+  for _ in 0..500 {
+    given = List.filled_by(20, _ => trial(arm(edit rng, risk, 20), arm(edit rng, risk, 200)))
+    if pool(given, scale, by_counts).pooled.p_value < 0.05 { alarms += 1 }
+  }
+
+  expect F64(alarms) / 500.0 <= 0.07
+}
