@@ -1,7 +1,7 @@
 # Notes
 
 ## Open questions
-- What should a cap do when a result has too few studies to meet it, such as three under a cap of 0.3? The ticket would give each study exactly the cap, but then the weights wouldn't add up to 1, against rule 6. So that result uses 1/k for its k studies, which weights them equally, and each is then above the cap that was asked for. Refusing instead would let one small subgroup stop a whole analysis.
+- Should a lone small group with nothing but events get a wider interval? As risks, 1 of 1 against 100 of 1,000 has a p of 4e-8, though it happens by chance one time in ten. It's left so, since a lone study has to keep its own result (rule 12).
 
 ## Rules that must always hold
 1. Every study that I pass is either weighted or excluded with a reason. None is lost, and none is counted twice.

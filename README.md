@@ -41,6 +41,8 @@ demo/main.stet is a longer program, with counts and subgroups.
 
 `study.in_subgroup("north")` labels one. Effects are treated against control, and 0 means no effect on every scale. Units have to match letter for letter, and aren't converted. An estimate or a standard error over 1e50, or a standard error under 1e-50, is excluded, since the sums might not fit in a float.
 
+On both scales for means, a study is excluded as `:no_variation` when each group's standard deviation is at most 1e-14 of the size of its own mean, since rounding can make that much of equal readings. **Larger rounding is missed,** and such a study can take all the weight. It can come from single precision, from the formula that subtracts sums of squares, or from a long sum: 1,000 readings of 0.1 can give 1.4e-15. So pass 0 for a group whose readings are all equal.
+
 **With counts, the default model can show an effect that isn't there.** Take 20 trials of 20 treated subjects against 200 controls, with no true effect. In simulations at a risk of 5% or 95%, the default showed one in over a third of runs, and on some scales in over half. Mantel and Haenszel's model showed one in about 5%. So choose `Options { model: :mantel_haenszel }` whenever groups have few events or few non-events, above all if their sizes differ. See [Rare events](#rare-events).
 
 ## Options
@@ -51,7 +53,7 @@ Pass them as in `pooling.pool(studies, scale, pooling.Options { model: :fixed })
 | `model` | `:random`, `:fixed`, `:random_hartung_knapp`, whose wider interval is safer with few studies, or `:mantel_haenszel`, for counts with few events or few non-events |
 | `estimator` | `:reml`, `:der_simonian_laird` or `:paule_mandel`, for the variance between studies |
 | `confidence` | 0.95, or any number between 0 and 1 |
-| `zero_counts` | `:proportional` adds each group's share of the subjects to its counts, and never gives a smaller standard error than `:half`, which adds 0.5. `:exclude` leaves the study out |
+| `zero_counts` | `:proportional` adds each group's share of the subjects to its counts, and never gives a study a smaller standard error than `:half`, which adds 0.5. `:exclude` leaves the study out |
 | `cap` | 1, or any smaller number above 0. It's the largest share of the weight that one study may have |
 
 To match programs that always add 0.5, choose `:half`. It differs from the default only for groups of unequal size, where it can reverse a study's direction.
@@ -63,6 +65,8 @@ To match programs that always add 0.5, choose `:half`. It differs from the defau
 |-|-|
 | `pooled` | The `estimate`, `standard_error`, `interval` and `p_value` |
 | `pooled.correction_fraction` | The fraction of each study's correction that a Mantel and Haenszel ratio used. It's none if that ratio wasn't corrected, and for every other result |
+| `pooled.fell_back_on_halves` | Whether that ratio used its fraction of 0.5, in place of each study's recorded amounts. It's false if you chose `:half` |
+| `pooled.adjusted_group_count` | How many groups with nothing but events had their non-events taken as 0.5, in the variance of a Mantel and Haenszel risk ratio |
 | `pooled.capped_count` | How many studies had their weight cut by the `cap` |
 | `pooled.heterogeneity` | Cochran's `q_test`, `i_squared` (from Q) and `tau_squared`. It's none for one study |
 | `pooled.next_study()` | The range for the next study's true effect, or with `next_study(standard_error)`, for its estimate. Random effects need three studies. A fixed effect assumes that the true effect never varies |
@@ -107,6 +111,8 @@ Choose `Options { model: :mantel_haenszel }` when you have counts, and groups ha
 
 It pools odds ratios, risk ratios and risk differences. A study that isn't given as counts is excluded with `:needs_counts`, unless it's on an incompatible scale. Counts are excluded as under the other models, so `zero_counts: :exclude` still leaves out a study with a zero. Each study's own `effect` is the same too.
 
+The one exception is a trial in which everybody had the event. This model's risk ratios treat it like any other with a zero count. Odds exclude it as `:only_events`, and so do the other models' risk ratios, which it would pull too near 1.
+
 Say that a of n treated subjects had the event and b didn't, c of m controls had it and d didn't, and N is n + m. A ratio is the sum of the studies' tops over the sum of their bottoms, from the uncorrected counts:
 
 | Ratio | Top | Bottom | The variance of its logarithm |
@@ -116,9 +122,15 @@ Say that a of n treated subjects had the event and b didn't, c of m controls had
 
 Where a study has a zero count, the pooled ratio may lie outside the studies' own estimates, since corrections have pulled those in.
 
-**Three rules differ from other programs:**
+**Five rules differ from other programs.** The whole, each result `without` a study and each subgroup settle them from their own studies.
 - **A study's weight** in a ratio is the mean of its share of the tops and its share of the bottoms. Others show only the second, which can be 0.
-- **When the counts all point one way,** so that ad is 0 in every study or bc is, either ratio is corrected. Each of the k studies gets 1/k of its recorded correction, and `correction_fraction` is 1/k. The estimate and weights use the amounts recorded for the estimate, and the standard error uses its own. The whole, each result `without` a study and each subgroup settle that from their own studies. A ratio that isn't corrected is the same under `:proportional` and `:half`.
+- **When the counts all point one way,** so that ad is 0 in every study or bc is, either ratio is corrected. Each of the k studies gets 1/k of its recorded correction, and `correction_fraction` is 1/k. The estimate and weights use the amounts recorded for the estimate, and the standard error uses its own. A ratio that isn't corrected is the same under `:proportional` and `:half`.
+- **A corrected ratio can fall back on halves,** since a small group's share of the default correction can be so little that its variance hides any effect. Under `:proportional`, a corrected ratio of two or more studies takes the result and weights that `:half` would give, if that ratio is on the side of 1 that the counts point to, and its standard error and p-value are both smaller. If ad and bc are both 0 in every study, there's no such side. `fell_back_on_halves` is then true, and the fraction, each study's own `effect` and the `heterogeneity` stay as they were.
+
+  This doesn't help a lone study, which keeps its own result. As odds, 0 of 100 against 20 of 1,000 has a standard error of 3.3, where ten such trials fall back and have 1.4.
+- **A group with nothing but events** has its b or d taken as 0.5 in a·n·d + c·m·b, in any risk ratio of two or more studies, corrected or not. Otherwise its risk would pass for one that's known exactly. No other number in the variance changes, nor do the estimate and weights, and `adjusted_group_count` counts those groups.
+
+  This is cautious when most groups have nothing but events. For ten trials of 20 against 20, with a risk of 99% and no true effect, none of 5,000 simulations showed an effect, where a 95% interval allows 5%. So a real one is harder to find too.
 - **A risk difference's variance** is the sum of each squared share of the weight times that study's own squared standard error. The difference is the mean of the studies' own, weighted by nm/N, and is never corrected.
 
 ## Comparing subgroups
@@ -159,15 +171,18 @@ A *result* here is one pooled effect, with its interval: `pooled`, a study's `wi
 **Which studies count**
 - Every study is either weighted or excluded, exactly once, with its own name and in the order given. A weighted one keeps its own subgroup, and an excluded one has no say in the pooled result.
 - The analysis has the scale that was asked for. A study is weighted only if it can be put on that scale, in that unit, and an estimate is used just as it was given.
-- A study with a fault that `Exclusion` lists, such as more events than subjects, is never weighted.
+- A study with a fault that `Exclusion` lists, such as more events than subjects or no variation beyond rounding, is never weighted. Having nothing but events isn't a fault in Mantel and Haenszel's risk ratios.
 - The reason for excluding a study is true of it. One case is only tested: that counts, means or a correlation refused as `:out_of_range` really are.
-- Mantel and Haenszel's model weights only counts, and keeps them as they were given. Any other study is excluded as `:needs_counts`, unless its scale is incompatible. Counts get the same effect or the same reason as under the other models.
+- Mantel and Haenszel's model weights only counts, and keeps them as they were given. Any other study is excluded as `:needs_counts`, unless its scale is incompatible. Counts get the same effect or the same reason as under the other models, except in a risk ratio where everybody had the event. Such a trial is excluded as `:zero_count` under `:exclude`, and is otherwise weighted unless it's `:out_of_range`. That it never is out of range is only tested.
+- That model excludes counts for having no ratio only if their top and bottom are both 0.
 - `pool` fails exactly when no study is left to weight, and the failure gives each study its own reason. It never loops forever.
 
 **Zero counts.** These rules are about what's recorded. That the recorded amounts are the ones that were added is only tested.
 - A weighted study has a correction on record exactly when one of its groups has no events, or nothing but events. Under `:exclude`, no such study is weighted.
 - A result has a `correction_fraction` exactly when it's a Mantel and Haenszel ratio whose counts all point one way. For k studies, it's 1/k.
 - A Mantel and Haenszel ratio with no such fraction has exactly the same estimate, interval and weights under `:proportional` and `:half`, provided that both weight the same studies. That they do is only tested.
+- `adjusted_group_count` is the number of groups with nothing but events in a Mantel and Haenszel risk ratio of two or more studies, and is 0 in every other result.
+- Only a corrected ratio of two or more studies falls back on halves, and only under `:proportional`. It's then on the side of 1 that its counts point to, with a smaller standard error and no higher a p-value than it would have had. That's because each is checked before it falls back. That it falls back whenever it should, and then has the estimate, interval and weights of `:half`, is only tested.
 
 **Weights and the pooled effect**
 - Under `:fixed` and both random models, if no study is capped, each weight is the study's share of the total precision. Precision is 1 over the variance, which under the random models includes the reported variance between studies. Mantel and Haenszel's weights are only tested.
@@ -192,7 +207,8 @@ A *result* here is one pooled effect, with its interval: `pooled`, a study's `wi
 ## What's only tested
 The arithmetic is only tested: conversions, the sizes of corrections, the variance between studies, the pooled effect, intervals, p-values, the range for the next study, the common variance and the comparisons of subgroups. So are the order of the subgroups, and that `Study.estimate` and its like keep what they're given.
 - tests/textbook.tests checks the numbers of an analysis against separately written formulas, for generated studies under `:fixed` and both random models, with every estimator, at confidences from 1% to 99.9%, with and without a cap. tests/counts.tests and studies.tests do the same for conversions, and work each corrected effect out again from its record.
-- tests/rare_textbook.tests checks Mantel and Haenszel's model in the same way, on generated counts. For counts up to the largest Int, tests/rare_rules.tests checks that its effect and standard error are finite, that its weights are above 0 and add up to 1, and that a lone study's result is its own. Seeded simulations test its bias and its false alarms.
+- tests/rare_textbook.tests checks Mantel and Haenszel's model in the same way, on generated counts. For counts up to the largest Int, tests/rare_rules.tests checks that its effect and standard error are finite, that its weights are above 0 and add up to 1, and that a lone study's result is its own. Seeded simulations test its bias and its false alarms. For two or more generated trials, it also checks that groups with nothing but events never give a p below 0.001 where chance would produce them one time in ten, and that no event in twenty expected always shows an effect.
+- studies.tests checks that up to 100 equal readings, summarized by the plain formulas, are excluded for having no variation.
 - capping.tests checks capped weights and their count against whole-number arithmetic. On generated studies from 1e-50 to 1e50, tests/cap_rules.tests checks that a cap never leaves a more precise study with less weight than a less precise one, and never makes a pooled effect's standard error smaller, apart from rounding.
 - That the test and the difference of two subgroups give the same p-value, and that a difference's standard error is never below what the reported ones give, are tested on generated studies from 1e-50 to 1e50. A seeded simulation tests how often small subgroups that vary alike are wrongly said to differ.
 - Critical values are tested at confidences from 1e-300 to the last float below 1. Counts and correlations are tested with up to 1e18 subjects, and Hedges' g in units from the smallest float to 1e301.

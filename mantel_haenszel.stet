@@ -109,7 +109,7 @@ fn correction_fraction(effects: [Effect]) -> F64? {
 }
 
 // A group with nothing but events would add little or nothing to a risk ratio's variance, as if its
-// risk were known exactly. A lone study's whole correction already allows for that.
+// risk were known exactly. A lone study has to keep its own standard error.
 fn adjusted_group_count(effects: [Effect], scale: Scale) -> Size {
   if scale is not :log_risk_ratio or effects.size == 1 { return 0 }
   effects.count(effect => counts_of(effect).treated.has_only_events())
