@@ -56,7 +56,7 @@ Pass them as in `pooling.pool(studies, scale, pooling.Options { model: :fixed })
 | `zero_counts` | `:proportional` adds each group's share of the subjects to its counts, and never gives a study a smaller standard error than `:half`, which adds 0.5. `:exclude` leaves the study out |
 | `cap` | 1, or any smaller number above 0. It's the largest share of the weight that one study may have |
 
-To match programs that always add 0.5, choose `:half`. It differs from the default only for groups of unequal size, where it can reverse a study's direction.
+To match programs that always add 0.5, choose `:half`. It differs from the default only for groups of unequal size, where it can reverse a study's direction. The default's cost is that a small group with a zero counts for very little. As odds, 0 of 10 against 500 of 1,000 has a logarithm of -6.9 with a standard error of 10, where halves give -3.0 and 1.4.
 
 ## Results
 `pool` fails, with each study's reason, only if no study can be weighted. Its numbers are on the analysis's scale, and `scale.back_transform(value)` gives the ratio or the correlation.
@@ -131,6 +131,8 @@ Where a study has a zero count, the pooled ratio may lie outside the studies' ow
 - **A group with nothing but events** has its b or d taken as 0.5 in a·n·d + c·m·b, in any risk ratio of two or more studies, corrected or not. Otherwise its risk would pass for one that's known exactly. No other number in the variance changes, nor do the estimate and weights, and `adjusted_group_count` counts those groups.
 
   This is cautious when most groups have nothing but events. For ten trials of 20 against 20, with a risk of 99% and no true effect, none of 5,000 simulations showed an effect, where a 95% interval allows 5%. So a real one is harder to find too.
+
+  A lone study keeps its own result, so a lone small group with nothing but events can look certain. As risks, 1 of 1 against 100 of 1,000 has a p of 4e-8, though chance gives it one time in ten.
 - **A risk difference's variance** is the sum of each squared share of the weight times that study's own squared standard error. The difference is the mean of the studies' own, weighted by nm/N, and is never corrected.
 
 ## Comparing subgroups
