@@ -2,7 +2,7 @@
 import pooling { Analysis, Cap, Fit, Interval, Options, Study, pool }
 import sim
 import tasks
-import ./helpers { bcg_trials, grams, heterogeneity, in_grams, models_for_estimates }
+import ./helpers { bcg_trials, grams, heterogeneity, in_grams, models_for_estimates, rounded }
 
 fn six_labs() -> List<Study> {
   [
@@ -138,4 +138,25 @@ test "a lone study keeps all of the weight, and its own result" {
   pair = pool(six_labs()[..2], grams(), options)
   expect weights(pair) == [0.5, 0.5] and pair.pooled.capped_count == 1
   expect outcome(without(pair, 0)) == (0, 0.3, 0.06)
+}
+
+test "a cap can hand weight to a study that knows almost nothing" {
+  given = in_grams(List.filled(3, (0.5, 0.1)) + [(-20.0, 50.0)])
+  plain = fixed(given, 1.0)
+  expect outcome(plain.pooled) == (0, 0.49997, 0.05773) and plain.decisive().is_empty()
+
+  capped = fixed(given, 0.3)
+  expect outcome(capped.pooled) == (3, -1.55, 5.00027) and rounded(capped.weighted[3].weight) == 0.1
+  expect capped.decisive().map(study => study.name) == ["3"]
+}
+
+test "a cap can make studies decisive just by how many are left" {
+  given = in_grams(List.filled(4, (0.5, 0.1)) + [(0.5, 50.0)])
+  plain = fixed(given, 1.0)
+  expect outcome(plain.pooled) == (0, 0.5, 0.05) and plain.decisive().is_empty()
+
+  capped = fixed(given, 0.3)
+  expect outcome(capped.pooled) == (0, 0.5, 0.05)
+  expect capped.decisive().map(study => study.name) == ["0", "1", "2", "3"]
+  expect outcome(without(capped, each(0..4))) == (3, 0.5, 5.00027)
 }

@@ -1,6 +1,6 @@
 // How subgroups are compared under random effects, where a small one shows little of its variance.
 import pooling { Analysis, Difference, Interval, Model, Options, QTest, Study, pool }
-import ./helpers { grams, in_grams, models_for_estimates }
+import ./helpers { grams, in_grams, models_for_estimates, rounded }
 
 // Makes a study of each value, with a standard error of 0.1.
 fn subgroup(name: Str, values: [F64]) -> List<Study> {
@@ -91,6 +91,25 @@ test "a third subgroup has a say in the difference of the other two" {
   from_east = less_south(analysis, "east")
   expect rounds_to(from_east.estimate, 0.4) and rounds_to(from_east.standard_error, 0.19235)
   expect runs(from_east.interval, -0.07067, 0.87067)
+}
+
+test "one noisy subgroup can hide a difference between two others" {
+  steady =
+    subgroup("north", [0.9, 1.0, 1.0, 1.0, 1.1]) + subgroup("south", [-0.1, 0.0, 0.0, 0.0, 0.1])
+  plain = pool(steady, grams())
+  clear = less_south(plain, "north")
+  expect rounded(clear.estimate) == 1.0 and rounded(clear.standard_error) == 0.06325
+  expect rounded(between(plain).q) == 250.0
+
+  noisy = in_grams([(-3.0, 1.0), (3.0, 1.0)]).map(study => study.in_subgroup("east"))
+  analysis = pool(steady + noisy, grams())
+  within = analysis.within_subgroups else panic("there are studies to spare")
+  expect within.spare_count == 9 and rounded(within.common_variance) == 1.88889
+
+  hidden = less_south(analysis, "north")
+  expect rounded(hidden.estimate) == 1.0 and rounded(hidden.standard_error) == 0.87152
+  expect rounded(hidden.p_value) == 0.2808
+  expect rounded(between(analysis).q) == 1.34376 and rounded(between(analysis).p_value) == 0.53461
 }
 
 test "subgroups that don't vary are still compared by F and t" {

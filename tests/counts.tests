@@ -1,5 +1,5 @@
 import pooling { Added, Arm, Correction, Effect, Model, Options, Scale, Study, ZeroCounts, pool }
-import ./helpers { bcg_trials, heterogeneity, trial }
+import ./helpers { bcg_trials, heterogeneity, rounded, trial }
 
 const nothing = Added { treated: 0.0, control: 0.0 }
 const halves = Added { treated: 0.5, control: 0.5 }
@@ -64,6 +64,17 @@ test "a small group with nothing but events doesn't pass for a precise one" {
   got = effect(study, :log_risk_ratio)
   expect got.standard_error == effect(study, :log_risk_ratio, :half).standard_error
   expect got.correction?.for_standard_error == halves
+}
+
+test "the default correction can give a smaller pooled standard error than halves" {
+  (zero_counts, ratio, pooled_error, own_error): (ZeroCounts, F64, F64, F64) =
+    each((:proportional, 1.49911, 0.09037, 10.05504), (:half, 0.36187, 1.69816, 1.44887))
+
+  given = [trial((600, 1000), (500, 1000)), trial((0, 10), (500, 1000))]
+  analysis = pool(given, :log_odds_ratio, Options { zero_counts })
+  expect rounded(analysis.pooled.estimate.exp()) == ratio
+  expect rounded(analysis.pooled.standard_error) == pooled_error
+  expect rounded(analysis.weighted[1].effect.standard_error) == own_error
 }
 
 test "a zero changes only the standard error of a risk difference" {

@@ -1,5 +1,5 @@
 import pooling { Excluded, Interval, NothingToPool, Options, Sample, Study, pool }
-import ./helpers { grams, in_grams, spans }
+import ./helpers { grams, in_grams, rounded, spans }
 
 const fixed = Options { model: :fixed }
 
@@ -10,6 +10,23 @@ test "studies are weighted by their precision" {
   expect analysis.pooled.estimate == 5.0
   expect analysis.pooled.standard_error == 0.2.sqrt()
   expect spans(analysis.pooled.interval, 4.123477459, 5.876522541)
+}
+
+test "correlations are pooled with an estimate that's already Fisher's z" {
+  given = [
+    Study.correlation("small", 0.5, 28),
+    Study.correlation("large", 0.3, 103),
+    Study.estimate("published", :fisher_z, 0.2, 0.1),
+    Study.correlation("perfect", 1.0, 50),
+  ]
+
+  analysis = pool(given, :fisher_z, fixed)
+  expect analysis.excluded
+    == [Excluded { position: 3, name: "perfect", reason: :perfect_correlation }]
+  expect analysis.weighted.map(study => rounded(study.weight)) == [0.11111, 0.44444, 0.44444]
+  expect rounded(analysis.pooled.estimate) == 0.28749
+  expect rounded(analysis.pooled.standard_error) == 0.06667
+  expect rounded(analysis.scale.back_transform(analysis.pooled.estimate)) == 0.27982
 }
 
 test "the interval has the confidence that was asked for" {
@@ -48,21 +65,21 @@ test "a study that can't be pooled is excluded with its reason, and changes noth
   ]
 }
 
-const rounded = Sample { mean: 0.1, standard_deviation: 1.7e-17, size: 6 }
+const stuck = Sample { mean: 0.1, standard_deviation: 1.7e-17, size: 6 }
 
 fn three_labs_and(treated: Sample, control: Sample) -> List<Study> {
   in_grams(List.filled(3, (1.0, 0.13))) + [Study.means("fourth", "g", treated, control)]
 }
 
 test "a lab whose only variation is rounding doesn't take all the weight" {
-  analysis = pool(three_labs_and(rounded, rounded), grams(), fixed)
+  analysis = pool(three_labs_and(stuck, stuck), grams(), fixed)
   expect analysis.excluded == [Excluded { position: 3, name: "fourth", reason: :no_variation }]
   expect analysis.pooled.estimate == 1.0 and analysis.pooled.standard_error.round_to(5) == 0.07506
 }
 
 test "a lab is weighted if one of its groups really varies" {
-  varied = Sample { ..rounded, standard_deviation: 0.3 }
-  analysis = pool(three_labs_and(rounded, varied), grams(), fixed)
+  varied = Sample { ..stuck, standard_deviation: 0.3 }
+  analysis = pool(three_labs_and(stuck, varied), grams(), fixed)
   expect analysis.excluded.is_empty() and analysis.pooled.estimate.round_to(5) == 0.72698
 }
 

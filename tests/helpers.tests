@@ -18,6 +18,9 @@ pub fn in_grams(results: [(F64, F64)]) -> List<Study> {
   List.filled_by(results.size, i => Study.estimate("{i}", grams(), results[i].0, results[i].1))
 }
 
+// Worked examples give their numbers to five places.
+pub fn rounded(value: F64) -> F64 { value.round_to(5) }
+
 pub fn spans(interval: Interval, low: F64, high: F64) -> Bool {
   interval.low.is_near(low, 1e-8) and interval.high.is_near(high, 1e-8)
 }

@@ -1,6 +1,6 @@
 import pooling { Fit, Options, Study, pool }
 import ./helpers {
-  Drawn, ForEstimates, five_labs, from_drawn, grams, in_grams, spans, with_and_without_cap,
+  Drawn, ForEstimates, five_labs, from_drawn, grams, in_grams, rounded, spans, with_and_without_cap,
 }
 
 const fixed = Options { model: :fixed }
@@ -11,6 +11,15 @@ fn decisive_names(given: [Study], options: Options) -> List<Text> {
 
 test "a study that the effect rests on is decisive" {
   expect decisive_names(in_grams([(0.5, 1.0), (3.0, 0.5), (0.2, 1.0)]), fixed) == ["1"]
+}
+
+test "a tiny standard error is taken at its word, and its study is decisive" {
+  analysis = pool(in_grams(List.filled(3, (1.0, 0.13)) + [(0.0, 1e-17)]), grams(), fixed)
+  expect analysis.weighted.size == 4 and rounded(analysis.weighted[3].weight) == 1.0
+  expect analysis.decisive().map(study => study.name) == ["3"]
+
+  rest = analysis.weighted[3].without else panic("three studies are left")
+  expect rounded(rest.estimate) == 1.0 and rounded(rest.standard_error) == 0.07506
 }
 
 test "a study that hides an effect is decisive" {

@@ -1,6 +1,6 @@
 // Worked examples of Mantel and Haenszel's model.
 import pooling { Added, Analysis, Fit, Model, Options, Sample, Scale, Study, ZeroCounts, pool }
-import ./helpers { bcg_trials, heterogeneity, models_for_estimates, trial }
+import ./helpers { bcg_trials, heterogeneity, models_for_estimates, rounded, trial }
 
 const by_counts = Options { model: :mantel_haenszel }
 const with_halves = Options { ..by_counts, zero_counts: :half }
@@ -282,4 +282,38 @@ test "trials in which everybody was cured give a risk ratio of 1" {
   expect is_ratio(both.pooled, 1.0, 0.04177) and both.pooled.correction_fraction == 0.5
   expect weights(both) == [0.42857, 0.57143]
   expect both.pooled.adjusted_group_count == 4 and not both.pooled.fell_back_on_halves
+}
+
+test "as risks, a lone small group with nothing but events can look certain" {
+  (options, fraction): (Options, F64?) = each((Options {}, none), (by_counts, 1.0))
+  pooled = pool([trial((1, 1), (100, 1000))], :log_risk_ratio, options).pooled
+  expect is_ratio(pooled, 9.91098, 0.41907) and pooled.p_value.round_to(9) == 4.4e-8
+  expect pooled.correction_fraction == fraction
+  expect pooled.adjusted_group_count == 0 and not pooled.fell_back_on_halves
+}
+
+test "the whole, a result without a study and a subgroup each record their own adjustments" {
+  given = [
+    named("A", (30, 30), (60, 60)).in_subgroup("north"),
+    named("B", (0, 50), (6, 400)).in_subgroup("south"),
+    named("C", (0, 80), (9, 500)).in_subgroup("south"),
+    named("D", (12, 40), (20, 40)).in_subgroup("north"),
+  ]
+
+  analysis = pool(given, :log_risk_ratio, Options { ..by_counts, cap: each(1.0, 0.3) })
+  expect weights(analysis) == [0.69802, 0.01045, 0.01945, 0.27208]
+  expect is_ratio(analysis.pooled, 0.81484, 0.09147) and decisive_names(analysis) == ["C", "D"]
+  expect analysis.pooled.correction_fraction is none and analysis.pooled.adjusted_group_count == 2
+
+  rest = analysis.weighted[3].without else panic("three studies are left")
+  expect ratios(rest)[0] == 0.91349 and rest.correction_fraction == 1.0 / 3.0
+  expect rest.adjusted_group_count == 2 and not rest.fell_back_on_halves
+
+  [north, south] = analysis.subgroups else panic("there are two subgroups")
+  expect ratios(north.pooled)[0] == 0.86667
+  expect ratios(south.pooled)[0] == 0.22073 and south.pooled.correction_fraction == 0.5
+  expect south.pooled.adjusted_group_count == 0 and south.pooled.fell_back_on_halves
+
+  difference = analysis.difference("north", "south") else panic("both are subgroups")
+  expect rounded(difference.estimate) == 1.36771 and rounded(difference.standard_error) == 1.43261
 }
