@@ -35,8 +35,7 @@ pub fn Study.counts(name: Str, treated: Arm, control: Arm) -> Study {
   Study { name, evidence: :counts(Counts { treated, control }) }
 }
 
-fn Counts.effect_on(self, scale: Scale, zero_counts: ZeroCounts, keeps_only_events: Bool) -> Effect
-    fails Exclusion {
+fn Counts.effect_on(self, scale: Scale, zero_counts: ZeroCounts) -> Effect fails Exclusion {
   measure: Measure = match scale {
     :log_odds_ratio => :odds_ratio
     :log_risk_ratio => :risk_ratio
@@ -47,15 +46,10 @@ fn Counts.effect_on(self, scale: Scale, zero_counts: ZeroCounts, keeps_only_even
   @treated.validate()
   @control.validate()
 
-  // These ratios would come from the correction alone, apart from the risk ratio of two groups with
-  // nothing but events. That's 1, but only its correction gives it a standard error.
-  if measure is not :risk_difference {
-    if @treated.events == 0 and @control.events == 0 { fail :no_events }
-    is_kept = keeps_only_events and measure is :risk_ratio
-    if @treated.has_only_events() and @control.has_only_events() and not is_kept {
-      fail :only_events
-    }
-  }
+  // These ratios would come from the correction alone.
+  has_no_events = @treated.events == 0 and @control.events == 0
+  if has_no_events and measure is not :risk_difference { fail :no_events }
+  if @has_only_events() and measure is :odds_ratio { fail :only_events }
 
   correction = @correction(measure, zero_counts)
   Effect {
@@ -69,6 +63,11 @@ fn Counts.effect_on(self, scale: Scale, zero_counts: ZeroCounts, keeps_only_even
 fn Arm.validate(self) fails Exclusion {
   if not (0 <= @events <= @total) { fail :impossible_value }
   if @total == 0 { fail :too_few_subjects }
+}
+
+// Whether both groups have subjects, and all of them had the event.
+internal fn Counts.has_only_events(self) -> Bool {
+  [@treated, @control].all(arm => arm.total > 0 and arm.has_only_events())
 }
 
 internal fn Arm.has_only_events(self) -> Bool { @events == @total }
@@ -131,15 +130,14 @@ fn Cells.variance(self, measure: Measure) -> F64 {
 
 // The claims are written in terms of this definition, which the code doesn't use.
 
-spec fn Counts.has_fault(self, reason: Exclusion, scale: Scale, keeps_only_events: Bool) -> Bool {
+spec fn Counts.has_fault(self, reason: Exclusion, scale: Scale) -> Bool {
   arms = [@treated, @control]
   is_ratio = scale is :log_odds_ratio | :log_risk_ratio
   match reason {
     :impossible_value => any arm in arms { arm.events < 0 or arm.events > arm.total }
     :too_few_subjects => any arm in arms { arm.total < 1 }
     :no_events => is_ratio and every arm in arms { arm.events == 0 }
-    :only_events => (scale is :log_odds_ratio or (is_ratio and not keeps_only_events))
-      and every arm in arms { arm.events == arm.total }
+    :only_events => scale is :log_odds_ratio and every arm in arms { arm.events == arm.total }
     else => false
   }
 }

@@ -2,6 +2,7 @@
 
 pub module
 
+import ./admission { admit }
 import ./capping
 import ./disagreement
 import ./fits
@@ -402,47 +403,6 @@ fn screen(given: [Study], scale: Scale, options: Options) -> (List<Accepted>, Li
   }
 
   (accepted, excluded)
-}
-
-// Returns the effect that the evidence has in this analysis, or fails with the reason to exclude
-// it.
-fn admit(evidence: Evidence, scale: Scale, options: Options) -> Effect fails Exclusion {
-  // Only an incompatible scale comes before the need for counts. A risk ratio takes a trial in
-  // which everybody had the event like any other with a zero count, and nothing else is changed.
-  claim if options.model is :mantel_haenszel and evidence is not :counts(_) {
-    if evidence.is_compatible(scale) { fails :needs_counts } else { fails :incompatible_scale }
-  } else if options.model is :mantel_haenszel
-      and scale is :log_risk_ratio
-      and evidence.effect_on(scale, options.zero_counts) fails :only_events {
-    if options.zero_counts is :exclude {
-      fails :zero_count
-    } else {
-      succeeds or fails :out_of_range
-    }
-  } else if evidence.effect_on(scale, options.zero_counts) returns plain {
-    succeeds and identical(result, plain)
-  } else {
-    evidence.effect_on(scale, options.zero_counts) fails plain and fails reason and reason == plain
-  }
-
-  // Mantel and Haenszel's model never says that counts have no ratio if they'd move the pooled one.
-  claim if options.model is :mantel_haenszel
-      and evidence is :counts(counts)
-      and fails reason
-      and reason is :no_events | :only_events {
-    mantel_haenszel.adds_nothing(counts, scale)
-  }
-
-  // Under the other models, weighting trials with nothing but events would pull a risk ratio too
-  // near 1.
-  keeps_only_events = options.model is :mantel_haenszel
-  is_refused = options.model is :mantel_haenszel and evidence is not :counts(_)
-  effect = evidence.effect_on(scale, options.zero_counts, keeps_only_events) catch reason {
-    fail if is_refused and reason is not :incompatible_scale { :needs_counts } else { reason }
-  }
-
-  if is_refused { fail :needs_counts }
-  effect
 }
 
 // The claims are written in terms of these definitions, which the code doesn't use.

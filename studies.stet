@@ -67,13 +67,12 @@ pub fn Study.estimate(name: Str, take scale: Scale, value: F64, standard_error: 
 // Returns this study as a member of a subgroup, such as a region or a method.
 pub fn Study.in_subgroup(self, subgroup: Str) -> Study { Study { ..self, subgroup } }
 
-// Puts the evidence on this scale, or fails with the reason that it can't be weighted there. With
-// `keeps_only_events`, counts in which every subject had the event are given a risk ratio.
-pub fn Evidence.effect_on(
+// Puts the evidence on this scale, or fails with a reason that no model can weight it there.
+// admission.stet has the reasons that depend on the model.
+internal fn Evidence.effect_on(
   self,
   scale: Scale,
   zero_counts: ZeroCounts = :proportional,
-  keeps_only_events: Bool = false,
 ) -> Effect fails Exclusion {
   claim if not @is_compatible(scale) {
     fails :incompatible_scale
@@ -89,14 +88,11 @@ pub fn Evidence.effect_on(
   // A faulty study is never used, and a reason is never false. A raw summary can also be refused
   // for the size of what it converts to.
   claim if succeeds {
-    every reason: Exclusion {
-      not @has_fault(reason, scale, zero_counts, keeps_only_events)
-    }
+    every reason: Exclusion { not @has_fault(reason, scale, zero_counts) }
   }
 
   claim if fails reason {
-    @has_fault(reason, scale, zero_counts, keeps_only_events)
-      or (self is not :estimate(_) and reason is :out_of_range)
+    @has_fault(reason, scale, zero_counts) or (self is not :estimate(_) and reason is :out_of_range)
   }
 
   // An estimate is used just as it was given.
@@ -111,7 +107,7 @@ pub fn Evidence.effect_on(
 
   effect = match self {
     :estimate(estimate) => estimate.effect_on(scale)
-    :counts(counts) => counts.effect_on(scale, zero_counts, keeps_only_events)
+    :counts(counts) => counts.effect_on(scale, zero_counts)
     :means(means) => means.effect_on(scale)
     :correlation(correlation) => correlation.effect_on(scale)
   }
@@ -155,18 +151,12 @@ pub spec fn Evidence.has_zero_count(self) -> Bool {
 }
 
 // Whether this reason is true of the evidence as it was given. Several may be.
-pub spec fn Evidence.has_fault(
-  self,
-  reason: Exclusion,
-  scale: Scale,
-  policy: ZeroCounts,
-  keeps_only_events: Bool,
-) -> Bool {
+pub spec fn Evidence.has_fault(self, reason: Exclusion, scale: Scale, policy: ZeroCounts) -> Bool {
   if reason is :incompatible_scale { return not @is_compatible(scale) }
   if reason is :zero_count { return policy is :exclude and @has_zero_count() }
   match self {
     :estimate(estimate) => estimate.has_fault(reason)
-    :counts(counts) => counts.has_fault(reason, scale, keeps_only_events)
+    :counts(counts) => counts.has_fault(reason, scale)
     :means(means) => means.has_fault(reason)
     :correlation(correlation) => correlation.has_fault(reason)
   }

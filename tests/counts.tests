@@ -94,6 +94,13 @@ test "counts that can't be weighted say why" {
   expect effect(trial((1, 9), (0, 0)), ratio) fails :too_few_subjects
 }
 
+test "a group that's empty or negative doesn't pass for one with nothing but events" {
+  ratio: Scale = each(:log_odds_ratio, :log_risk_ratio)
+  model = each(Model.all)
+  expect effect(trial((9, 9), (0, 0)), ratio, :half, model) fails :too_few_subjects
+  expect effect(trial((-1, -1), (9, 9)), ratio, :half, model) fails :impossible_value
+}
+
 test "the largest counts still give an effect" {
   most = Int.max_value()
   scale = each_count_scale()
