@@ -1,6 +1,6 @@
 // Says which studies each model takes.
-import ./fits { Model, Options }
 import ./mantel_haenszel
+import ./options { Model, Options }
 import ./scales { Scale }
 import ./studies { Effect, Evidence, Exclusion }
 

@@ -1,70 +1,13 @@
 // Pools a set of effects that are already on one scale.
 import ./capping { Cap, Capped }
-import ./disagreement { Estimator, Heterogeneity }
+import ./disagreement
 import ./mantel_haenszel
 import ./numerics/distributions { Degrees, Distribution }
+import ./options { Model, Options }
+import ./results { Fit }
 import ./scales { Scale }
 import ./studies { Effect, ZeroCounts }
 import ./weighting { Centered, Mean }
-
-pub type Confidence = F64 where 0.0 < it < 1.0
-pub type PlannedError = F64 where it >= 0.0
-
-// Under `fixed`, every study measures the same true effect. Under `random`, each has its own, and
-// the pooled effect is their mean. `random_hartung_knapp` has the same weights as `random`, and
-// widens the interval because the variance between studies is itself only an estimate.
-// `mantel_haenszel` is a fixed effect that's pooled from counts alone, and suits rare events.
-pub type Model = fixed | random | random_hartung_knapp | mantel_haenszel
-
-// Whether the model assumes one true effect.
-internal fn Model.is_fixed(self) -> Bool {
-  claim result == (self is :fixed | :mantel_haenszel)
-
-  match self {
-    :fixed | :mantel_haenszel => true
-    :random | :random_hartung_knapp => false
-  }
-}
-
-pub data Options {
-  model: Model = :random,
-  estimator: Estimator = :reml,
-  confidence: Confidence = 0.95,
-  zero_counts: ZeroCounts = :proportional,
-  // The largest share of the weight that one study may have. A result with too few studies to meet
-  // it weights them equally. Mantel and Haenszel's model takes no notice of it.
-  cap: Cap = 1.0,
-}
-
-pub data Interval { low: F64, high: F64 }
-
-// A pooled effect.
-pub data Fit {
-  study_count: Size,
-  estimate: F64,
-  standard_error: F64,
-  interval: Interval,
-  // The two-sided p-value against no effect.
-  p_value: F64,
-  // This is measured under every model, and is none for a single study.
-  heterogeneity: Heterogeneity?,
-  options: Options,
-  // The fraction of each study's recorded correction that a Mantel and Haenszel ratio used, because
-  // the counts all point one way. It's none if that ratio used the counts as given, and always
-  // for a risk difference and under the other models.
-  correction_fraction: F64? = none,
-  // How many of this result's studies had their weight cut by the cap.
-  capped_count: Size = 0,
-  // How many groups with nothing but events had their non-events taken as 0.5 in the variance. Only
-  // a Mantel and Haenszel risk ratio of two or more studies does that.
-  adjusted_group_count: Size = 0,
-  // Whether a corrected Mantel and Haenszel ratio, and its weights, used its fraction of 0.5 in
-  // place of each study's recorded amounts. It's false if halves were chosen.
-  fell_back_on_halves: Bool = false,
-}
-
-// No effect is 0 on every scale, and an interval includes its ends.
-pub fn Interval.includes_no_effect(self) -> Bool { @low <= 0.0 <= @high }
 
 pub fn fit(effects: [Effect], scale: Scale, options: Options) -> Fit {
   require not effects.is_empty()
@@ -111,7 +54,7 @@ pub fn fit(effects: [Effect], scale: Scale, options: Options) -> Fit {
   summary = if options.model is :mantel_haenszel {
     by_counts(effects, scale, options.zero_counts)
   } else {
-    by_precision(effects, centered, modeled_variance(options.model, heterogeneity), options)
+    by_precision(effects, centered, results.modeled_variance(options.model, heterogeneity), options)
   }
 
   Summary { estimate, standard_error, shape, .. } = summary
@@ -119,7 +62,7 @@ pub fn fit(effects: [Effect], scale: Scale, options: Options) -> Fit {
     study_count: effects.size,
     estimate,
     standard_error,
-    interval: interval_around(estimate, standard_error, shape, options.confidence),
+    interval: results.interval_around(estimate, standard_error, shape, options.confidence),
     p_value: shape.two_sided_p(estimate / standard_error),
     heterogeneity,
     options,
@@ -188,24 +131,6 @@ fn kept_among(mean: F64, effects: [Effect]) -> F64 {
   mean.clamp(lowest, highest)
 }
 
-// Returns the range for the next study's true effect. Pass the standard error that the study will
-// have to get the range for its estimate instead.
-//
-// Under random effects this is Higgins, Thompson and Spiegelhalter's interval, which is none for
-// fewer than three studies. A fixed effect assumes that the true effect doesn't vary at all.
-pub fn Fit.next_study(self, standard_error: PlannedError = 0.0) -> Interval? {
-  claim (result is none) == (not @options.model.is_fixed() and @study_count < 3)
-
-  shape: Distribution = match @options.model {
-    :fixed | :mantel_haenszel => :normal
-    :random | :random_hartung_knapp => :student(try Degrees.of(@study_count - 2))
-  }
-
-  between = modeled_variance(@options.model, @heterogeneity).sqrt()
-  spread = @standard_error.hypot(between).hypot(standard_error)
-  interval_around(@estimate, spread, shape, @options.confidence)
-}
-
 // Returns the share of the total weight that each of this fit's effects has.
 pub fn shares(pooled: Fit, effects: [Effect], scale: Scale) -> List<F64> {
   claim result.size == effects.size
@@ -226,7 +151,7 @@ pub fn shares(pooled: Fit, effects: [Effect], scale: Scale) -> List<F64> {
     return mantel_haenszel.shares(effects, scale, pooled.fell_back_on_halves)
   }
 
-  tau_squared = modeled_variance(pooled.options.model, pooled.heterogeneity)
+  tau_squared = results.modeled_variance(pooled.options.model, pooled.heterogeneity)
   prove identical(tau_squared, added_variance(pooled))
   cap_shares(effects, tau_squared, pooled.options.cap)?.shares
     else plain_shares(effects, tau_squared)
@@ -257,15 +182,6 @@ fn cap_shares(effects: [Effect], tau_squared: F64, cap: Cap) -> Capped? {
   capping.apply(plain_shares(effects, tau_squared), cap)
 }
 
-// Returns the variance between studies that the weights allow for.
-fn modeled_variance(model: Model, heterogeneity: Heterogeneity?) -> F64 {
-  measured = heterogeneity else return 0.0
-  match model {
-    :fixed | :mantel_haenszel => 0.0
-    :random | :random_hartung_knapp => measured.tau_squared
-  }
-}
-
 // Returns the pooled effect's standard error, and the distribution of its error. Hartung and
 // Knapp's factor comes from q, which is by the weights from before any cap.
 fn uncertainty(variance: F64, q: F64, study_count: Size, model: Model) -> (F64, Distribution) {
@@ -276,11 +192,6 @@ fn uncertainty(variance: F64, q: F64, study_count: Size, model: Model) -> (F64, 
   }
 
   (variance.sqrt(), :normal)
-}
-
-pub fn interval_around(center: F64, error: F64, shape: Distribution, confidence: F64) -> Interval {
-  margin = shape.critical_value(confidence) * error
-  Interval { low: center - margin, high: center + margin }
 }
 
 // A ratio that isn't corrected takes no notice of how the studies' own estimates were.

@@ -1,5 +1,7 @@
 // Repeats an analysis with a study left out, and decides whether that study settles the conclusion.
-import ./fits { Fit, Options }
+import ./fits
+import ./options { Options }
+import ./results { Fit }
 import ./scales { Scale }
 import ./studies { Effect }
 

@@ -12,6 +12,8 @@ import ./numerics/distributions
 import ./scales
 import ./studies
 import ./subgroups
+import ./options
+import ./results
 
 part reruns
 
@@ -30,16 +32,16 @@ pub type Correction = studies.Correction
 pub type Added = studies.Added
 pub type Exclusion = studies.Exclusion
 
-pub type Options = fits.Options
-pub type Model = fits.Model
+pub type Options = options.Options
+pub type Model = options.Model
 pub type Estimator = disagreement.Estimator
 pub type ZeroCounts = studies.ZeroCounts
-pub type Confidence = fits.Confidence
+pub type Confidence = options.Confidence
 pub type Cap = capping.Cap
 
-pub type Fit = fits.Fit
-pub type PlannedError = fits.PlannedError
-pub type Interval = fits.Interval
+pub type Fit = results.Fit
+pub type PlannedError = results.PlannedError
+pub type Interval = results.Interval
 pub type Subgroup = subgroups.Subgroup
 pub type Scatter = subgroups.Scatter
 pub type Difference = subgroups.Difference

@@ -1,7 +1,9 @@
 // Pools each subgroup by itself, and compares them.
 import ./disagreement { QTest }
-import ./fits { Fit, Interval, Model, Options }
+import ./fits
 import ./numerics/distributions { Degrees, Distribution, f_p }
+import ./options { Model, Options }
+import ./results { Fit, Interval }
 import ./scales { Scale }
 import ./studies { Effect }
 import ./weighting { Centered }
@@ -96,7 +98,7 @@ pub fn difference(first: Fit, second: Fit, scatter: Scatter?, options: Options) 
   Difference {
     estimate,
     standard_error,
-    interval: fits.interval_around(estimate, standard_error, shape, options.confidence),
+    interval: results.interval_around(estimate, standard_error, shape, options.confidence),
     p_value: shape.two_sided_p(estimate / standard_error),
   }
 }
