@@ -194,75 +194,12 @@ fn uncertainty(variance: F64, q: F64, study_count: Size, model: Model) -> (F64, 
   (variance.sqrt(), :normal)
 }
 
-// A ratio that isn't corrected takes no notice of how the studies' own estimates were.
-pub proof fn corrections_are_unused(
-  first: [Effect],
-  second: [Effect],
-  scale: Scale,
-  options: Options,
-  other: Options,
-) {
-  require options.model is :mantel_haenszel and other.model is :mantel_haenszel
-  require identical(options.confidence, other.confidence)
-  require scale is not :risk_difference and not first.is_empty()
-  require mantel_haenszel.have_same_counts(first, second)
-    and not mantel_haenszel.points_one_way(first)
-  require every index in 0..first.size { differ_only_by_correction(first[index], second[index]) }
-
-  claim if fit(first, scale, options) returns a and fit(second, scale, other) returns b {
-    identical(a.estimate, b.estimate) and identical(a.interval, b.interval)
-  }
-
-  mantel_haenszel.counts_decide(first, second, scale, options.zero_counts, other.zero_counts)
-  prove identical(first, second)
-    or (first.any(effect => effect.correction is not none)
-      and second.any(effect => effect.correction is not none))
-}
-
-// Falling back on halves never turns a ratio against its counts, or raises its p-value. A result
-// that doesn't say it fell back has the standard error that its studies' records give.
-pub proof fn falling_back_does_no_harm(effects: [Effect], scale: Scale, options: Options) {
-  require options.model is :mantel_haenszel and scale is not :risk_difference
-  require not effects.is_empty()
-
-  claim if fit(effects, scale, options) returns got and got.fell_back_on_halves {
-    mantel_haenszel.is_borne_out(got.estimate, effects)
-  }
-
-  claim if fit(effects, scale, options) returns got
-      and mantel_haenszel.pool_ratios(effects, scale) returns recorded {
-    if got.fell_back_on_halves {
-      got.standard_error < recorded.standard_error
-        and got.p_value
-          <= Distribution.normal.two_sided_p(recorded.estimate / recorded.standard_error)
-    } else {
-      identical(got.standard_error, recorded.standard_error)
-    }
-  }
-}
-
-// A result in which no study was capped is the one that there would be with no cap.
-pub proof fn idle_cap_changes_nothing(effects: [Effect], scale: Scale, options: Options) {
-  require not effects.is_empty()
-
-  claim if fit(effects, scale, options) returns got
-      and got.capped_count == 0
-      and fit(effects, scale, Options { ..options, cap: 1.0 }) returns plain {
-    identical(got, Fit { ..plain, options })
-  }
-}
-
 // The claims are written in terms of these definitions, which the code doesn't use.
 
 // Whether the estimate is neither below all of the effects nor above them all. A NaN is neither.
 pub spec fn is_among(estimate: F64, effects: [Effect]) -> Bool {
   (any effect in effects { not (estimate < effect.value) })
     and any effect in effects { not (estimate > effect.value) }
-}
-
-pub spec fn differ_only_by_correction(one: Effect, other: Effect) -> Bool {
-  one.counts == other.counts
-    and (identical(one, other) or (one.correction is not none and other.correction is not none))
 }
 
 pub spec fn has_nothing_to_cap(effects: [Effect], pooled: Fit) -> Bool {

@@ -206,34 +206,7 @@ fn difference_shares(effects: [Effect]) -> List<F64> {
   weights.map(weight => weight / total)
 }
 
-// A ratio that isn't corrected depends on nothing but the counts.
-pub proof fn counts_decide(
-  first: [Effect],
-  second: [Effect],
-  scale: Scale,
-  choice: ZeroCounts,
-  other_choice: ZeroCounts,
-) {
-  require scale is not :risk_difference and have_same_counts(first, second)
-  require not points_one_way(first)
-
-  claim not points_one_way(second)
-  claim if pool(first, scale, choice) returns one
-      and pool(second, scale, other_choice) returns other {
-    identical(one, other)
-  }
-
-  claim if shares(first, scale, false) returns one and shares(second, scale, false) returns other {
-    identical(one, other)
-  }
-}
-
 // The claims are written in terms of these definitions, which the code doesn't use.
-
-pub spec fn have_same_counts(first: [Effect], second: [Effect]) -> Bool {
-  first.size == second.size
-    and every index in 0..first.size { first[index].counts == second[index].counts }
-}
 
 // Whether ad is 0 in every study, or bc is. No accepted count is negative.
 pub spec fn points_one_way(effects: [Effect]) -> Bool {
@@ -245,23 +218,6 @@ pub spec fn points_one_way(effects: [Effect]) -> Bool {
       effect.counts is some(Counts { treated, control })
         and (treated.total - treated.events <= 0 or control.events <= 0)
     }
-}
-
-// Whether the logarithm is above 0, some study's ad is too and no study's bc is, or the reverse.
-pub spec fn is_borne_out(estimate: F64, effects: [Effect]) -> Bool {
-  has_ad = any effect in effects {
-    effect.counts is some(Counts { treated, control })
-      and treated.events > 0
-      and control.total - control.events > 0
-  }
-
-  has_bc = any effect in effects {
-    effect.counts is some(Counts { treated, control })
-      and treated.total - treated.events > 0
-      and control.events > 0
-  }
-
-  (estimate > 0.0 and has_ad and not has_bc) or (estimate < 0.0 and has_bc and not has_ad)
 }
 
 // How many groups have nothing but events.

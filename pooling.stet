@@ -15,7 +15,7 @@ import ./subgroups
 import ./options
 import ./results
 
-part reruns
+part proofs/cap, proofs/corrections, proofs/fallback, proofs/reruns
 
 pub type Scale = scales.Scale
 

@@ -1,4 +1,4 @@
-// Rules that compare two calls of `pool`. Nothing here runs.
+// Proves what happens when `pool` is run again without a study.
 part of pooling
 
 // The result without a study is what `pool` gives for the other studies, and it's none exactly when
@@ -80,72 +80,6 @@ pub proof fn outsider_changes_no_comparison(
   // This study adds nothing between the two halves.
   prove labeled([given[position]], scale, options).is_empty()
   prove identical(labeled(rest, scale, options), labeled(given, scale, options))
-}
-
-// A Mantel and Haenszel ratio that isn't corrected is the same whichever correction is chosen. That
-// both choices weight the same studies is only tested, since it rests on their range as floats.
-pub proof fn uncorrected_ignores_the_choice(
-  given: [Study],
-  scale: Scale,
-  options: Options,
-  first: Analysis,
-  second: Analysis,
-) {
-  require options.model is :mantel_haenszel and scale is :log_odds_ratio | :log_risk_ratio
-  require pool(given, scale, Options { ..options, zero_counts: :proportional }) returns found
-    and identical(found, first)
-  require pool(given, scale, Options { ..options, zero_counts: :half }) returns other
-    and identical(other, second)
-  require first.weighted.map(study => study.position)
-    == second.weighted.map(study => study.position)
-  require first.pooled.correction_fraction is none or second.pooled.correction_fraction is none
-
-  claim first.pooled.correction_fraction is none and second.pooled.correction_fraction is none
-  claim identical(first.pooled.estimate, second.pooled.estimate)
-  claim identical(first.pooled.interval, second.pooled.interval)
-  claim identical(
-    first.weighted.map(study => study.weight),
-    second.weighted.map(study => study.weight),
-  )
-
-  spec shared = Options { ..options, zero_counts: :proportional }
-  spec halved = Options { ..options, zero_counts: :half }
-  spec ones = first.weighted.map(study => study.effect)
-  spec others = second.weighted.map(study => study.effect)
-  prove ones.size == others.size
-  prove every index in 0..ones.size {
-    first.weighted[index].position == second.weighted[index].position
-  }
-
-  // Study by study, the two choices give the same counts, and differ only where there's a zero.
-  prove every index in 0..ones.size {
-    fits.differ_only_by_correction(ones[index], others[index])
-  } by {
-    spec position = first.weighted[index].position
-    prove gives(given, position, ones[index], scale, shared)
-    prove gives(given, position, others[index], scale, halved)
-    converts_alike(given, position, ones[index], others[index], scale, shared, halved)
-  }
-
-  prove mantel_haenszel.have_same_counts(ones, others)
-  prove mantel_haenszel.points_one_way(ones) == mantel_haenszel.points_one_way(others)
-  prove not mantel_haenszel.points_one_way(ones)
-  mantel_haenszel.counts_decide(ones, others, scale, :proportional, :half)
-  fits.corrections_are_unused(ones, others, scale, shared, halved)
-}
-
-proof fn converts_alike(
-  given: [Study],
-  position: Size,
-  one: Effect,
-  other: Effect,
-  scale: Scale,
-  first: Options,
-  second: Options,
-) {
-  require gives(given, position, one, scale, first) and gives(given, position, other, scale, second)
-
-  claim fits.differ_only_by_correction(one, other)
 }
 
 spec fn leaves_out(given: [Study], position: Size, rest: [Study]) -> Bool {
