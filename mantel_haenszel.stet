@@ -1,16 +1,15 @@
 // Mantel and Haenszel's estimates, which come from the counts themselves. With rare events, weights
 // from each study's own standard error follow its luck and its correction, and bend the answer.
+import ./disagreement { Heterogeneity }
 import ./numerics/distributions { Distribution }
+import ./options { Options }
+import ./results { Fit }
 import ./scales { Scale }
 import ./studies { Added, Correction, Counts, Effect, ZeroCounts, halves }
+import ./weighting { Mean }
 
-pub data Pooled {
-  estimate: F64,
-  standard_error: F64,
-  correction_fraction: F64? = none,
-  adjusted_group_count: Size = 0,
-  fell_back_on_halves: Bool = false,
-}
+// A pooled ratio of odds or risks. The standard error is that of the logarithm.
+pub data Ratio { logarithm: F64, standard_error: F64 }
 
 // The events and non-events, after any correction, of the treated group and then of the controls.
 type Table { a: F64, b: F64, c: F64, d: F64 }
@@ -19,28 +18,62 @@ type Table { a: F64, b: F64, c: F64, d: F64 }
 type Terms { top: F64, bottom: F64 }
 
 // Every effect has to have its counts. The scale is one of the three that counts can be put on.
-pub fn pool(effects: [Effect], scale: Scale, zero_counts: ZeroCounts) -> Pooled {
-  if scale is :risk_difference { return pool_differences(effects) }
-
-  // A lone study has to keep its own result.
-  recorded = pool_ratios(effects, scale)
-  if zero_counts is not :proportional or recorded.correction_fraction is none or effects.size == 1 {
-    return recorded
+pub fn fit(
+  effects: [Effect],
+  scale: Scale,
+  heterogeneity: Heterogeneity?,
+  options: Options,
+) -> Fit {
+  if scale is :risk_difference {
+    Mean { value, variance } = pool_differences(effects)
+    mean = weighting.kept_among(value, effects)
+    return results.unadjusted(mean, variance.sqrt(), :normal, effects.size, heterogeneity, options)
   }
+
+  fraction = correction_fraction(effects)
+  recorded = pool_ratios(effects, fraction, scale)
+  halved = fallback(recorded, effects, fraction, scale, options.zero_counts)
+  Ratio { logarithm, standard_error } = (halved else recorded)
+
+  // Corrections have pulled the studies' own ratios in, so the pooled one can rightly be past them.
+  has_zero = effects.any(effect => effect.correction is not none)
+  estimate = if has_zero { logarithm } else { weighting.kept_among(logarithm, effects) }
+  Fit {
+    ..results.unadjusted(estimate, standard_error, :normal, effects.size, heterogeneity, options),
+    correction_fraction: fraction,
+    adjusted_group_count: adjusted_group_count(effects, scale),
+    fell_back_on_halves: halved is not none,
+  }
+}
+
+// Returns the share of the total weight that each of this fit's effects has.
+pub fn shares(pooled: Fit, effects: [Effect], scale: Scale) -> List<F64> {
+  claim result.size == effects.size
+
+  if scale is :risk_difference { return difference_shares(effects) }
+  if pooled.fell_back_on_halves {
+    ratio_shares(with_halves(effects), pooled.correction_fraction, scale)
+  } else {
+    ratio_shares(effects, pooled.correction_fraction, scale)
+  }
+}
+
+// Returns the ratio that halves give, if it should replace the one from the recorded corrections.
+fn fallback(
+  recorded: Ratio,
+  effects: [Effect],
+  fraction: F64?,
+  scale: Scale,
+  zero_counts: ZeroCounts,
+) -> Ratio? {
+  // A lone study has to keep its own result.
+  if zero_counts is not :proportional or fraction is none or effects.size == 1 { return none }
 
   // Small groups' share of the correction can be so little that its variance hides any effect,
   // however many studies show it. Halves avoid that, but can turn a ratio around.
-  halved = pool_ratios(with_halves(effects), scale)
-  if not (follows_counts(halved.estimate, effects) and halved.is_sharper_than(recorded)) {
-    return recorded
-  }
-
-  Pooled {
-    ..recorded,
-    estimate: halved.estimate,
-    standard_error: halved.standard_error,
-    fell_back_on_halves: true,
-  }
+  halved = pool_ratios(with_halves(effects), fraction, scale)
+  is_better = follows_counts(halved.logarithm, effects) and halved.is_sharper_than(recorded)
+  if is_better { halved } else { none }
 }
 
 fn with_halves(effects: [Effect]) -> List<Effect> {
@@ -56,39 +89,28 @@ fn follows_counts(estimate: F64, effects: [Effect]) -> Bool {
 
 // Whether both the standard error and the p-value are smaller. Two p-values can round to the same
 // float, as all tiny ones do to 0, and then their distances from no effect tell them apart.
-fn Pooled.is_sharper_than(self, other: Pooled) -> Bool {
-  distance = @estimate / @standard_error
-  other_distance = other.estimate / other.standard_error
+fn Ratio.is_sharper_than(self, other: Ratio) -> Bool {
+  distance = @logarithm / @standard_error
+  other_distance = other.logarithm / other.standard_error
   @standard_error < other.standard_error
     and Distribution.normal.two_sided_p(distance) <= Distribution.normal.two_sided_p(other_distance)
     and distance.abs() > other_distance.abs()
 }
 
 // Pools odds or risks, using no correction but those that the effects have on record.
-pub fn pool_ratios(effects: [Effect], scale: Scale) -> Pooled {
-  fraction = correction_fraction(effects)
+pub fn pool_ratios(effects: [Effect], fraction: F64?, scale: Scale) -> Ratio {
   for_estimate = tables(effects, fraction, correction => correction.for_estimate)
   for_error = tables(effects, fraction, correction => correction.for_standard_error)
-  adjusted = adjusted_group_count(effects, scale)
-  Pooled {
-    estimate: log_ratio(for_estimate, scale),
-    standard_error: log_ratio_variance(for_error, scale, adjusted > 0).sqrt(),
-    correction_fraction: fraction,
-    adjusted_group_count: adjusted,
+  is_adjusted = adjusted_group_count(effects, scale) > 0
+  Ratio {
+    logarithm: log_ratio(for_estimate, scale),
+    standard_error: log_ratio_variance(for_error, scale, is_adjusted).sqrt(),
   }
 }
 
-// Returns the share of the total weight that each effect has.
-pub fn shares(effects: [Effect], scale: Scale, fell_back_on_halves: Bool) -> List<F64> {
-  claim result.size == effects.size
-
-  if scale is :risk_difference { return difference_shares(effects) }
-  ratio_shares(if fell_back_on_halves { with_halves(effects) } else { effects }, scale)
-}
-
-fn ratio_shares(effects: [Effect], scale: Scale) -> List<F64> {
+pub fn ratio_shares(effects: [Effect], fraction: F64?, scale: Scale) -> List<F64> {
   // A share of the bottoms alone would be 0 for a study that does move the ratio.
-  counts = tables(effects, correction_fraction(effects), correction => correction.for_estimate)
+  counts = tables(effects, fraction, correction => correction.for_estimate)
   total = totals(counts, scale)
   counts.map(table => table.terms(scale).share_of(total))
 }
@@ -185,14 +207,14 @@ fn log_ratio_variance(counts: [Table], scale: Scale, is_adjusted: Bool) -> F64 {
   })
 }
 
-fn pool_differences(effects: [Effect]) -> Pooled {
+fn pool_differences(effects: [Effect]) -> Mean {
   var estimate = 0.0, variance = 0.0
   for index, share in difference_shares(effects) {
     estimate += share * effects[index].value
     variance += (share * effects[index].standard_error).powi(2)
   }
 
-  Pooled { estimate, standard_error: variance.sqrt() }
+  Mean { value: estimate, variance }
 }
 
 fn difference_shares(effects: [Effect]) -> List<F64> {

@@ -7,6 +7,7 @@ import ./capping
 import ./disagreement
 import ./fits
 import ./influence
+import ./inverse_variance
 import ./mantel_haenszel
 import ./numerics/distributions
 import ./scales
@@ -208,7 +209,11 @@ pub fn pool(given: [Study], scale: Scale, options: Options = Options {}) -> Anal
     every study in result.weighted {
       identical(
         study.weight,
-        fits.share_of(study.effect, result.weighted.map(each => each.effect), result.pooled),
+        inverse_variance.share_of(
+          study.effect,
+          result.weighted.map(each => each.effect),
+          result.pooled,
+        ),
       )
     }
   }
@@ -216,11 +221,7 @@ pub fn pool(given: [Study], scale: Scale, options: Options = Options {}) -> Anal
   claim if succeeds and options.model is :mantel_haenszel {
     identical(
       result.weighted.map(study => study.weight),
-      mantel_haenszel.shares(
-        result.weighted.map(study => study.effect),
-        scale,
-        result.pooled.fell_back_on_halves,
-      ),
+      mantel_haenszel.shares(result.pooled, result.weighted.map(study => study.effect), scale),
     )
   }
 

@@ -32,6 +32,27 @@ pub data Fit {
   fell_back_on_halves: Bool = false,
 }
 
+// Returns a result with nothing on record, to which a model adds the adjustments that it made.
+// `shape` is the distribution of the estimate's error.
+pub fn unadjusted(
+  estimate: F64,
+  standard_error: F64,
+  shape: Distribution,
+  study_count: Size,
+  heterogeneity: Heterogeneity?,
+  options: Options,
+) -> Fit {
+  Fit {
+    study_count,
+    estimate,
+    standard_error,
+    interval: interval_around(estimate, standard_error, shape, options.confidence),
+    p_value: shape.two_sided_p(estimate / standard_error),
+    heterogeneity,
+    options,
+  }
+}
+
 // No effect is 0 on every scale, and an interval includes its ends.
 pub fn Interval.includes_no_effect(self) -> Bool { @low <= 0.0 <= @high }
 

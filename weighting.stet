@@ -25,6 +25,15 @@ pub fn weight(effect: Effect, tau_squared: F64) -> F64 {
   1.0 / (effect.standard_error * effect.standard_error + tau_squared)
 }
 
+// A weight times a distance can be so small that it rounds up to nearly double, and that can carry
+// the mean past every estimate.
+pub fn kept_among(mean: F64, effects: [Effect]) -> F64 {
+  values = effects.map(effect => effect.value)
+  lowest = values.min() else panic("there's an effect")
+  highest = values.max() else panic("there's an effect")
+  mean.clamp(lowest, highest)
+}
+
 pub fn Centered.new(effects: [Effect]) -> Centered {
   require not effects.is_empty()
 

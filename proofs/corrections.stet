@@ -47,7 +47,7 @@ pub proof fn uncorrected_ignores_the_choice(
   prove have_same_counts(ones, others)
   prove mantel_haenszel.points_one_way(ones) == mantel_haenszel.points_one_way(others)
   prove not mantel_haenszel.points_one_way(ones)
-  counts_decide(ones, others, scale, :proportional, :half)
+  counts_decide(ones, others, scale)
   corrections_are_unused(ones, others, scale, shared, halved)
 }
 
@@ -80,34 +80,32 @@ pub proof fn corrections_are_unused(
   require every index in 0..first.size { differ_only_by_correction(first[index], second[index]) }
 
   claim if fits.fit(first, scale, options) returns a and fits.fit(second, scale, other) returns b {
-    identical(a.estimate, b.estimate) and identical(a.interval, b.interval)
+    identical(a.estimate, b.estimate)
+      and identical(a.standard_error, b.standard_error)
+      and identical(a.interval, b.interval)
+      and a.adjusted_group_count == b.adjusted_group_count
   }
 
-  counts_decide(first, second, scale, options.zero_counts, other.zero_counts)
+  counts_decide(first, second, scale)
   prove identical(first, second)
     or (first.any(effect => effect.correction is not none)
       and second.any(effect => effect.correction is not none))
 }
 
-// A ratio that isn't corrected depends on nothing but the counts.
-pub proof fn counts_decide(
-  first: [Effect],
-  second: [Effect],
-  scale: Scale,
-  choice: ZeroCounts,
-  other_choice: ZeroCounts,
-) {
+// A ratio that isn't corrected, and its weights, depend on nothing but the counts.
+pub proof fn counts_decide(first: [Effect], second: [Effect], scale: Scale) {
   require scale is not :risk_difference and have_same_counts(first, second)
   require not mantel_haenszel.points_one_way(first)
 
   claim not mantel_haenszel.points_one_way(second)
-  claim if mantel_haenszel.pool(first, scale, choice) returns one
-      and mantel_haenszel.pool(second, scale, other_choice) returns other {
+  claim mantel_haenszel.full_group_count(first) == mantel_haenszel.full_group_count(second)
+  claim if mantel_haenszel.pool_ratios(first, none, scale) returns one
+      and mantel_haenszel.pool_ratios(second, none, scale) returns other {
     identical(one, other)
   }
 
-  claim if mantel_haenszel.shares(first, scale, false) returns one
-      and mantel_haenszel.shares(second, scale, false) returns other {
+  claim if mantel_haenszel.ratio_shares(first, none, scale) returns one
+      and mantel_haenszel.ratio_shares(second, none, scale) returns other {
     identical(one, other)
   }
 }

@@ -12,11 +12,11 @@ pub proof fn falling_back_does_no_harm(effects: [Effect], scale: Scale, options:
   }
 
   claim if fits.fit(effects, scale, options) returns got
-      and mantel_haenszel.pool_ratios(effects, scale) returns recorded {
+      and mantel_haenszel.pool_ratios(effects, got.correction_fraction, scale) returns recorded {
     if got.fell_back_on_halves {
       got.standard_error < recorded.standard_error
         and got.p_value <= distributions.Distribution.normal.two_sided_p(
-          recorded.estimate / recorded.standard_error
+          recorded.logarithm / recorded.standard_error
         )
     } else {
       identical(got.standard_error, recorded.standard_error)
