@@ -10,8 +10,9 @@ pub data Counts { treated: Arm, control: Arm }
 // What to do when a group has no events, or nothing but events.
 // - `half` adds 0.5 to every count, as most programs do. If the groups differ in size, that can
 //   turn the effect around: 0 of 10 against 1 of 1,000 becomes an odds ratio of 32.
-// - `proportional` adds each group's share of the subjects, which keeps the direction, and is the
-//   same as `half` for equal groups. Its standard error is never smaller than that of `half`.
+// - `proportional` adds each group's proportion of the subjects, which keeps the direction, and is
+//   the same as `half` for equal groups. It never gives one study a smaller standard error than
+//   `half` does, though it can give the pooled effect a smaller one.
 // - `exclude` gives the study no weight.
 pub type ZeroCounts = proportional | half | exclude
 
@@ -83,16 +84,16 @@ fn Counts.correction(self, measure: Measure, policy: ZeroCounts) -> Correction? 
     :exclude => fail :zero_count
     :half | :proportional if is_difference => nothing
     :half => halves
-    :proportional => @shares()
+    :proportional => @proportional_amounts()
   }
 
-  // A small group's share is so little that 3 of 3 would pass for a risk that's known precisely.
+  // A small group gets so little that 3 of 3 would pass for a risk that's known precisely.
   is_cautious = not is_difference and @variance(measure, for_estimate) > @variance(measure, halves)
   Correction { for_estimate, for_standard_error: if is_cautious { for_estimate } else { halves } }
 }
 
 // This is the treatment arm correction of Sweeting, Sutton and Lambert (2004).
-fn Counts.shares(self) -> Added {
+fn Counts.proportional_amounts(self) -> Added {
   subjects = F64(@treated.total) + F64(@control.total)
   Added { treated: F64(@treated.total) / subjects, control: F64(@control.total) / subjects }
 }

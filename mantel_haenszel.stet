@@ -5,14 +5,15 @@ import ./numerics/distributions { Distribution }
 import ./options { Options }
 import ./results { Fit }
 import ./scales { Scale }
-import ./studies { Added, Correction, Counts, Effect, ZeroCounts, halves }
+import ./studies { Added, Arm, Correction, Counts, Effect, ZeroCounts, halves }
 import ./weighting { Mean }
 
 // A pooled ratio of odds or risks. The standard error is that of the logarithm.
 pub data Ratio { logarithm: F64, standard_error: F64 }
 
-// The events and non-events, after any correction, of the treated group and then of the controls.
-type Table { a: F64, b: F64, c: F64, d: F64 }
+// A study's counts as they were given, and after any correction. The treated group has a events and
+// b non-events, and the controls have c and d.
+type Table { given: Counts, a: F64, b: F64, c: F64, d: F64 }
 
 // What a study adds to each side of the pooled ratio.
 type Terms { top: F64, bottom: F64 }
@@ -51,11 +52,12 @@ pub fn shares(pooled: Fit, effects: [Effect], scale: Scale) -> List<F64> {
   claim result.size == effects.size
 
   if scale is :risk_difference { return difference_shares(effects) }
-  if pooled.fell_back_on_halves {
-    ratio_shares(with_halves(effects), pooled.correction_fraction, scale)
-  } else {
-    ratio_shares(effects, pooled.correction_fraction, scale)
-  }
+  tables = tables_of(effects, pooled.correction_fraction, correction => {
+    if pooled.fell_back_on_halves { halves } else { correction.for_estimate }
+  })
+
+  total = totals(tables, scale)
+  tables.map(table => table.terms(scale).share_of(total))
 }
 
 // Returns the ratio that halves give, if it should replace the one from the recorded corrections.
@@ -69,16 +71,12 @@ fn fallback(
   // A lone study has to keep its own result.
   if zero_counts is not :proportional or fraction is none or effects.size == 1 { return none }
 
-  // Small groups' share of the correction can be so little that its variance hides any effect,
-  // however many studies show it. Halves avoid that, but can turn a ratio around.
-  halved = pool_ratios(with_halves(effects), fraction, scale)
+  // Small groups can get so little of the correction that its variance hides any effect, however
+  // many studies show it. Halves avoid that, but can turn a ratio around.
+  tables = tables_of(effects, fraction, _ => halves)
+  halved = Ratio(tables, tables, scale)
   is_better = follows_counts(halved.logarithm, effects) and halved.is_sharper_than(recorded)
   if is_better { halved } else { none }
-}
-
-fn with_halves(effects: [Effect]) -> List<Effect> {
-  correction = Correction { for_estimate: halves, for_standard_error: halves }
-  effects.map(effect => Effect { ..effect, correction })
 }
 
 // Whether the logarithm is on the side that these counts, which all point one way, point to.
@@ -99,28 +97,25 @@ fn Ratio.is_sharper_than(self, other: Ratio) -> Bool {
 
 // Pools odds or risks, using no correction but those that the effects have on record.
 pub fn pool_ratios(effects: [Effect], fraction: F64?, scale: Scale) -> Ratio {
-  for_estimate = tables(effects, fraction, correction => correction.for_estimate)
-  for_error = tables(effects, fraction, correction => correction.for_standard_error)
-  is_adjusted = adjusted_group_count(effects, scale) > 0
-  Ratio {
-    logarithm: log_ratio(for_estimate, scale),
-    standard_error: log_ratio_variance(for_error, scale, is_adjusted).sqrt(),
-  }
+  for_estimate = tables_of(effects, fraction, correction => correction.for_estimate)
+  if fraction is none { return Ratio(for_estimate, for_estimate, scale) }
+
+  for_error = tables_of(effects, fraction, correction => correction.for_standard_error)
+  Ratio(for_estimate, for_error, scale)
 }
 
-pub fn ratio_shares(effects: [Effect], fraction: F64?, scale: Scale) -> List<F64> {
-  // A share of the bottoms alone would be 0 for a study that does move the ratio.
-  counts = tables(effects, fraction, correction => correction.for_estimate)
-  total = totals(counts, scale)
-  counts.map(table => table.terms(scale).share_of(total))
+fn Ratio.new(for_estimate: [Table], for_error: [Table], scale: Scale) -> Ratio {
+  is_odds = scale is :log_odds_ratio
+  variance = if is_odds { log_odds_variance(for_error) } else { log_risk_variance(for_error) }
+  Ratio { logarithm: log_ratio(for_estimate, scale), standard_error: variance.sqrt() }
 }
 
 fn counts_of(effect: Effect) -> Counts {
   effect.counts else panic("a study without counts is excluded from this model")
 }
 
-// If the counts all point one way, a ratio of them can be 0 or infinite. The studies then share one
-// correction between them, since a whole one each would pull the ratio in more as studies are
+// If the counts all point one way, a ratio of them can be 0 or infinite. Each of k studies then
+// gets 1/k of its correction, since a whole one each would pull the ratio in more as studies are
 // added.
 fn correction_fraction(effects: [Effect]) -> F64? {
   claim (result is not none) == points_one_way(effects)
@@ -130,12 +125,19 @@ fn correction_fraction(effects: [Effect]) -> F64? {
   if is_one_way { 1.0 / F64(effects.size) } else { none }
 }
 
-// A group with nothing but events would add little or nothing to a risk ratio's variance, as if its
-// risk were known exactly. A lone study has to keep its own standard error.
+// Whether the group's non-events are taken as 0.5 in a risk ratio's variance. With nothing but
+// events, it would otherwise add little or nothing, as if its risk were known exactly. A lone study
+// has to keep its own standard error.
+fn is_adjusted(group: Arm, study_count: Size) -> Bool {
+  study_count > 1 and group.has_only_events()
+}
+
 fn adjusted_group_count(effects: [Effect], scale: Scale) -> Size {
-  if scale is not :log_risk_ratio or effects.size == 1 { return 0 }
-  effects.count(effect => counts_of(effect).treated.has_only_events())
-    + effects.count(effect => counts_of(effect).control.has_only_events())
+  claim if scale is :log_risk_ratio and effects.size >= 2 { result == full_group_count(effects) }
+
+  if scale is not :log_risk_ratio { return 0 }
+  effects.count(effect => is_adjusted(counts_of(effect).treated, effects.size))
+    + effects.count(effect => is_adjusted(counts_of(effect).control, effects.size))
 }
 
 // Whether ad is above 0.
@@ -149,18 +151,24 @@ fn can_fall(counts: Counts) -> Bool {
 }
 
 // Returns each study's counts, with this fraction of the chosen part of its correction added.
-fn tables(effects: [Effect], fraction: F64?, chosen: fn(Correction) -> Added) -> List<Table> {
-  share = fraction else return effects.map(effect => Table(counts_of(effect), 0.0, 0.0))
+fn tables_of(effects: [Effect], fraction: F64?, chosen: fn(Correction) -> Added) -> List<Table> {
+  factor = fraction else return effects.map(effect => Table(counts_of(effect), 0.0, 0.0))
   effects.map(effect => {
     added = chosen(effect.correction else panic("counts that all point one way each have a zero"))
-    Table(counts_of(effect), share * added.treated, share * added.control)
+    Table(counts_of(effect), factor * added.treated, factor * added.control)
   })
 }
 
 fn Table.new(counts: Counts, to_treated: F64, to_control: F64) -> Table {
   treated = counts.treated.cells(to_treated)
   control = counts.control.cells(to_control)
-  Table { a: treated.events, b: treated.others, c: control.events, d: control.others }
+  Table {
+    given: counts,
+    a: treated.events,
+    b: treated.others,
+    c: control.events,
+    d: control.others,
+  }
 }
 
 fn Table.subjects(self) -> F64 { @a + @b + @c + @d }
@@ -173,37 +181,43 @@ fn Table.terms(self, scale: Scale) -> Terms {
   }
 }
 
+// Returns a study's share of the weight. Going by the bottoms alone could give 0 to a study that
+// does move the ratio.
 fn Terms.share_of(self, total: Terms) -> F64 { (@top / total.top + @bottom / total.bottom) / 2.0 }
 
-fn totals(counts: [Table], scale: Scale) -> Terms {
+fn totals(tables: [Table], scale: Scale) -> Terms {
   Terms {
-    top: counts.sum(table => table.terms(scale).top),
-    bottom: counts.sum(table => table.terms(scale).bottom),
+    top: tables.sum(table => table.terms(scale).top),
+    bottom: tables.sum(table => table.terms(scale).bottom),
   }
 }
 
 // Dividing the totals would round a risk ratio that's very near 1 by more than its standard error.
 // So this starts from the tops less the bottoms, which is the same for odds and for risks.
-fn log_ratio(counts: [Table], scale: Scale) -> F64 {
-  total = totals(counts, scale)
-  lead = counts.sum(table => (table.a * table.d - table.b * table.c) / table.subjects())
+fn log_ratio(tables: [Table], scale: Scale) -> F64 {
+  total = totals(tables, scale)
+  lead = tables.sum(table => (table.a * table.d - table.b * table.c) / table.subjects())
   if lead >= 0.0 { (lead / total.bottom).log1p() } else { -(-lead / total.top).log1p() }
 }
 
-fn log_ratio_variance(counts: [Table], scale: Scale, is_adjusted: Bool) -> F64 {
-  // Only a group with nothing but events has fewer, since a shared correction is at most 0.5.
-  fewest_others = if is_adjusted { 0.5 } else { 0.0 }
-  total = totals(counts, scale)
-  counts.sum(table => {
-    Table { a, b, c, d } = table
-    if scale is :log_odds_ratio {
-      // These are the three sums of Robins, Breslow and Greenland (1986), factored.
-      spread = ((a + d) / total.top + (b + c) / total.bottom) / table.subjects()
-      table.terms(scale).share_of(total) * spread
-    } else {
-      spread = a * (a + b) * max(d, fewest_others) + c * (c + d) * max(b, fewest_others)
-      spread / table.subjects().powi(2) / (total.top * total.bottom)
-    }
+// These are the three sums of Robins, Breslow and Greenland (1986), factored.
+fn log_odds_variance(tables: [Table]) -> F64 {
+  total = totals(tables, :log_odds_ratio)
+  tables.sum(table => {
+    Table { a, b, c, d, .. } = table
+    spread = ((a + d) / total.top + (b + c) / total.bottom) / table.subjects()
+    table.terms(:log_odds_ratio).share_of(total) * spread
+  })
+}
+
+fn log_risk_variance(tables: [Table]) -> F64 {
+  total = totals(tables, :log_risk_ratio)
+  tables.sum(table => {
+    Table { given, a, b, c, d } = table
+    taken_b = if is_adjusted(given.treated, tables.size) { 0.5 } else { b }
+    taken_d = if is_adjusted(given.control, tables.size) { 0.5 } else { d }
+    spread = a * (a + b) * taken_d + c * (c + d) * taken_b
+    spread / table.subjects().powi(2) / (total.top * total.bottom)
   })
 }
 

@@ -35,7 +35,7 @@ test "a risk ratio has its own tops, bottoms and variance" {
   expect shares(pooled, effects, :log_risk_ratio) == [0.25, 0.75]
 }
 
-test "counts that all point one way share one correction, wherever their zeros are" {
+test "counts that all point one way split one correction, wherever their zeros are" {
   // Each count gets a quarter, so the products are 2.25 by 5.25, and 0.25 by 3.25.
   (cells, sign) = each(([(2, 3, 0, 5), (5, 0, 3, 2)], 1.0), ([(0, 5, 2, 3), (3, 2, 5, 0)], -1.0))
   pooled = fit_of(effects_on(:log_odds_ratio, cells), :log_odds_ratio)

@@ -27,7 +27,7 @@ pub proof fn uncorrected_ignores_the_choice(
     second.weighted.map(study => study.weight),
   )
 
-  spec shared = Options { ..options, zero_counts: :proportional }
+  spec proportional = Options { ..options, zero_counts: :proportional }
   spec halved = Options { ..options, zero_counts: :half }
   spec ones = first.weighted.map(study => study.effect)
   spec others = second.weighted.map(study => study.effect)
@@ -39,16 +39,16 @@ pub proof fn uncorrected_ignores_the_choice(
   // Study by study, the two choices give the same counts, and differ only where there's a zero.
   prove every index in 0..ones.size { differ_only_by_correction(ones[index], others[index]) } by {
     spec position = first.weighted[index].position
-    prove gives(given, position, ones[index], scale, shared)
+    prove gives(given, position, ones[index], scale, proportional)
     prove gives(given, position, others[index], scale, halved)
-    converts_alike(given, position, ones[index], others[index], scale, shared, halved)
+    converts_alike(given, position, ones[index], others[index], scale, proportional, halved)
   }
 
   prove have_same_counts(ones, others)
   prove mantel_haenszel.points_one_way(ones) == mantel_haenszel.points_one_way(others)
   prove not mantel_haenszel.points_one_way(ones)
-  counts_decide(ones, others, scale)
-  corrections_are_unused(ones, others, scale, shared, halved)
+  counts_decide_weights(ones, others, scale, first.pooled, second.pooled)
+  corrections_are_unused(ones, others, scale, proportional, halved)
 }
 
 proof fn converts_alike(
@@ -92,7 +92,7 @@ pub proof fn corrections_are_unused(
       and second.any(effect => effect.correction is not none))
 }
 
-// A ratio that isn't corrected, and its weights, depend on nothing but the counts.
+// A ratio that isn't corrected depends on nothing but the counts.
 pub proof fn counts_decide(first: [Effect], second: [Effect], scale: Scale) {
   require scale is not :risk_difference and have_same_counts(first, second)
   require not mantel_haenszel.points_one_way(first)
@@ -103,9 +103,21 @@ pub proof fn counts_decide(first: [Effect], second: [Effect], scale: Scale) {
       and mantel_haenszel.pool_ratios(second, none, scale) returns other {
     identical(one, other)
   }
+}
 
-  claim if mantel_haenszel.ratio_shares(first, none, scale) returns one
-      and mantel_haenszel.ratio_shares(second, none, scale) returns other {
+// The weights of a ratio that isn't corrected depend on nothing but the counts.
+pub proof fn counts_decide_weights(
+  first: [Effect],
+  second: [Effect],
+  scale: Scale,
+  a: Fit,
+  b: Fit,
+) {
+  require scale is not :risk_difference and have_same_counts(first, second)
+  require a.correction_fraction is none and b.correction_fraction is none
+
+  claim if mantel_haenszel.shares(a, first, scale) returns one
+      and mantel_haenszel.shares(b, second, scale) returns other {
     identical(one, other)
   }
 }

@@ -39,11 +39,11 @@ test "equal groups with a zero get a half added to each count, and that's record
   expect got.correction == Correction { for_estimate: halves, for_standard_error: halves }
 }
 
-test "unequal groups get their shares of the subjects added" {
-  shares = Added { treated: 0.25, control: 0.75 }
+test "unequal groups get their proportions of the subjects added" {
+  proportions = Added { treated: 0.25, control: 0.75 }
   got = effect(trial((0, 10), (4, 30)), :log_odds_ratio)
   expect is_about(got, (0.25 * 26.75 / (10.25 * 4.75)).ln(), 4.345470)
-  expect got.correction == Correction { for_estimate: shares, for_standard_error: shares }
+  expect got.correction == Correction { for_estimate: proportions, for_standard_error: proportions }
 }
 
 test "an effect keeps the counts as they were before any correction" {
@@ -170,11 +170,11 @@ fn expect_recorded_correction(counts: Table, scale: Scale, policy: ZeroCounts) {
 
   // And its amounts are those that the option promises.
   subjects = F64(a + b + c + d)
-  shares = Added { treated: F64(a + b) / subjects, control: F64(c + d) / subjects }
+  proportions = Added { treated: F64(a + b) / subjects, control: F64(c + d) / subjects }
   if is_ratio and policy is :proportional {
-    expect for_estimate == shares and (for_error == shares or for_error == halves)
+    expect for_estimate == proportions and (for_error == proportions or for_error == halves)
     expect got.standard_error >= effect(study, scale, :half, model).standard_error
-    expect variance >= textbook(counts, shares, scale).1 * (1.0 - 1e-9)
+    expect variance >= textbook(counts, proportions, scale).1 * (1.0 - 1e-9)
   } else {
     expect for_estimate == if is_ratio { halves } else { nothing }
     expect for_error == halves

@@ -193,7 +193,7 @@ test "a trial that says almost nothing doesn't make 5 of 5 look certain" {
   expect alone.standard_error.round_to(5) == 0.12482 and alone.adjusted_group_count == 0
 }
 
-test "a share of a correction doesn't make 5 of 5 look certain either" {
+test "a fraction of a correction doesn't make 5 of 5 look certain" {
   pooled = pool(List.filled(2, trial((5, 5), (700, 1000))), :log_risk_ratio, by_counts).pooled
   expect is_ratio(pooled, 1.42827, 0.09419) and pooled.correction_fraction == 0.5
   expect pooled.adjusted_group_count == 2 and not pooled.fell_back_on_halves
