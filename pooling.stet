@@ -10,13 +10,14 @@ import ./influence
 import ./inverse_variance
 import ./mantel_haenszel
 import ./numerics/distributions
-import ./scales
-import ./studies
-import ./subgroups
 import ./options
 import ./results
+import ./scales
+import ./screening { Screened, explains, gives, is_rising, screen, usable_effects, usable_members }
+import ./studies
+import ./subgroups { Member }
 
-part proofs/cap, proofs/corrections, proofs/fallback, proofs/reruns
+part proofs/cap, proofs/corrections, proofs/fallback, proofs/members, proofs/reruns
 
 pub type Scale = scales.Scale
 
@@ -32,6 +33,8 @@ pub type Effect = studies.Effect
 pub type Correction = studies.Correction
 pub type Added = studies.Added
 pub type Exclusion = studies.Exclusion
+
+pub type Excluded = screening.Excluded
 
 pub type Options = options.Options
 pub type Model = options.Model
@@ -80,8 +83,6 @@ pub data Weighted {
   is_decisive: Bool,
 }
 
-pub data Excluded { position: Size, name: Text, reason: Exclusion }
-
 // There were no studies, or all of them were excluded.
 pub data NothingToPool { excluded: List<Excluded> }
 
@@ -91,9 +92,6 @@ pub NothingToPool is Shown {
     "every study was excluded, the first because {first.reason}"
   }
 }
-
-// A study that will be weighted, once the model has been fitted.
-type Accepted { position: Size, effect: Effect }
 
 // Puts each study on `scale`, and pools those that can be. It fails only if none can.
 // The model is fitted again without each study, so the time grows with the square of their count.
@@ -159,16 +157,16 @@ pub fn pool(given: [Study], scale: Scale, options: Options = Options {}) -> Anal
 
   // The weighted effects depend on nothing but the usable studies. reruns.stet builds on this.
   claim if succeeds {
-    identical(result.weighted.map(study => study.effect), usable(given, scale, options))
+    identical(result.weighted.map(study => study.effect), usable_effects(given, scale, options))
   }
 
   claim if succeeds {
     every index, study in result.weighted {
-      index == usable(given[..study.position], scale, options).size
+      index == usable_effects(given[..study.position], scale, options).size
     }
   }
 
-  claim fails == usable(given, scale, options).is_empty()
+  claim fails == usable_effects(given, scale, options).is_empty()
 
   // Only the weighted studies are pooled, and each repeat leaves out just its own study.
   claim if succeeds {
@@ -243,17 +241,20 @@ pub fn pool(given: [Study], scale: Scale, options: Options = Options {}) -> Anal
 
   claim if succeeds {
     every group in result.subgroups {
-      not members_of(result.weighted, group.name).is_empty()
+      not effects_in_subgroup(result.weighted, group.name).is_empty()
         and identical(
           group.pooled,
-          fits.fit(members_of(result.weighted, group.name), scale, options),
+          fits.fit(effects_in_subgroup(result.weighted, group.name), scale, options),
         )
     }
   }
 
   // The subgroups depend on nothing but the usable studies that have one.
   claim if succeeds {
-    identical(result.subgroups, subgroups.fit_each(labeled(given, scale, options), scale, options))
+    identical(
+      result.subgroups,
+      subgroups.fit_each(usable_members(given, scale, options), scale, options),
+    )
   }
 
   claim if succeeds {
@@ -278,7 +279,7 @@ pub fn pool(given: [Study], scale: Scale, options: Options = Options {}) -> Anal
       == (result.subgroups.size >= 2 and (options.model.is_fixed() or spare_count(result) > 0))
   }
 
-  (accepted, excluded) = screen(given, scale, options)
+  Screened { accepted, excluded } = screen(given, scale, options)
   if accepted.is_empty() { fail NothingToPool { excluded } }
 
   effects = accepted.map(study => study.effect)
@@ -298,11 +299,8 @@ pub fn pool(given: [Study], scale: Scale, options: Options = Options {}) -> Anal
     }
   })
 
-  prove identical(
-    weighted.map(study => (study.subgroup, study.effect)),
-    with_labels(given, accepted),
-  )
-  groups = subgroups.fit_each(labeled_effects(weighted), scale, options)
+  proof weighting_keeps_members(given, accepted, weighted)
+  groups = subgroups.fit_each(weighted_members(weighted), scale, options)
   Analysis {
     scale,
     pooled,
@@ -346,138 +344,31 @@ pub fn Analysis.difference(self, first: Str, second: Str) -> Difference? {
   subgroups.difference(first_group.pooled, second_group.pooled, @within_subgroups, @pooled.options)
 }
 
-fn labeled_effects(weighted: [Weighted]) -> List<(Text, Effect)> {
+fn weighted_members(weighted: [Weighted]) -> List<Member> {
   claim every study in weighted {
     if study.subgroup is some(name) {
-      any member in result { member.0 == name }
+      any member in result { member.subgroup == name }
     }
   }
 
   claim every name: Text {
-    identical(subgroups.effects_of(result, name), members_of(weighted, name))
+    identical(subgroups.effects_of(result, name), effects_in_subgroup(weighted, name))
   }
 
-  claim identical(result, only_labeled(weighted.map(study => (study.subgroup, study.effect))))
   claim result.size == weighted.count(study => study.subgroup is not none)
 
-  weighted.filter_map(study => study.subgroup.map(name => (copy name, study.effect)))
-}
-
-fn screen(given: [Study], scale: Scale, options: Options) -> (List<Accepted>, List<Excluded>) {
-  claim result.0.size + result.1.size == given.size
-  claim every study in result.0 { gives(given, study.position, study.effect, scale, options) }
-
-  claim every study in result.1 { explains(given, study, scale, options) }
-  claim every position in 0..given.size { listings(result.0, result.1, position) == 1 }
-  claim is_rising(result.0.map(study => study.position))
-  claim is_rising(result.1.map(study => study.position))
-  claim if result.0.is_empty() {
-    every position, study in result.1 { study.position == position }
-  }
-
-  claim identical(result.0.map(study => study.effect), usable(given, scale, options))
-  claim every index, study in result.0 {
-    index == usable(given[..study.position], scale, options).size
-  }
-
-  claim identical(with_labels(given, result.0), usable_with_labels(given, scale, options))
-
-  var accepted = List<Accepted>(), excluded = List<Excluded>()
-  for position, study in given {
-    invariant every each in accepted { each.position < position }
-    invariant every each in excluded { each.position < position }
-    invariant every earlier in 0..position { listings(accepted, excluded, earlier) == 1 }
-    invariant identical(
-      accepted.map(each => each.effect),
-      usable(given[..position], scale, options),
-    )
-
-    invariant identical(
-      with_labels(given, accepted),
-      usable_with_labels(given[..position], scale, options),
-    )
-
-    effect = admit(study.evidence, scale, options) catch reason {
-      excluded.push(Excluded { position, name: study.name, reason })
-      continue
-    }
-
-    accepted.push(Accepted { position, effect })
-  }
-
-  (accepted, excluded)
+  weighted.filter_map(study => study.subgroup.map(subgroup => Member {
+    subgroup,
+    effect: study.effect,
+  }))
 }
 
 // The claims are written in terms of these definitions, which the code doesn't use.
 
-spec fn listings(accepted: [Accepted], excluded: [Excluded], position: Int) -> Int {
-  accepted.count(study => study.position == position)
-    + excluded.count(study => study.position == position)
-}
-
-spec fn is_rising(positions: [Size]) -> Bool {
-  every index in 1..positions.size { positions[index - 1] < positions[index] }
-}
-
-// The effects of the studies that can be put on this scale, in order.
-spec fn usable(given: [Study], scale: Scale, options: Options) -> [Effect] {
-  last = given.last() else return []
-  earlier = usable(given[..given.size - 1], scale, options)
-  if admit(last.evidence, scale, options) returns effect { earlier + [effect] } else { earlier }
-}
-
-// The same effects, each with its study's subgroup.
-spec fn usable_with_labels(given: [Study], scale: Scale, options: Options) -> [(Text?, Effect)] {
-  claim result.size <= given.size
-
-  last = given.last() else return []
-  earlier = usable_with_labels(given[..given.size - 1], scale, options)
-  if admit(last.evidence, scale, options) returns effect {
-    earlier + [(last.subgroup, effect)]
-  } else {
-    earlier
-  }
-}
-
-spec fn with_labels(given: [Study], accepted: [Accepted]) -> [(Text?, Effect)] {
-  accepted.map(study => (given.get(study.position)?.subgroup, study.effect))
-}
-
-spec fn only_labeled(effects: [(Text?, Effect)]) -> [(Text, Effect)] {
-  effects.filter_map(each => each.0.map(name => (copy name, each.1)))
-}
-
-// The subgroup and effect of each usable study that has a subgroup, in order.
-spec fn labeled(given: [Study], scale: Scale, options: Options) -> [(Text, Effect)] {
-  only_labeled(usable_with_labels(given, scale, options))
-}
-
-spec fn members_of(weighted: [Weighted], subgroup: Str) -> [Effect] {
+spec fn effects_in_subgroup(weighted: [Weighted], subgroup: Str) -> [Effect] {
   weighted.filter(study => study.subgroup == subgroup).map(study => study.effect)
 }
 
 spec fn spare_count(analysis: Analysis) -> Int {
   analysis.weighted.count(study => study.subgroup is not none) - analysis.subgroups.size
-}
-
-// Whether the study at this position converts to this effect.
-spec fn gives(
-  given: [Study],
-  position: Size,
-  effect: Effect,
-  scale: Scale,
-  options: Options,
-) -> Bool {
-  position < given.size
-    and admit(given[position].evidence, scale, options) returns converted
-    and identical(converted, effect)
-}
-
-// Whether the entry has the name of the study at its position, and the reason that it doesn't
-// convert.
-spec fn explains(given: [Study], entry: Excluded, scale: Scale, options: Options) -> Bool {
-  entry.position < given.size
-    and entry.name == given[entry.position].name
-    and admit(given[entry.position].evidence, scale, options) fails reason
-    and reason == entry.reason
 }

@@ -8,6 +8,9 @@ import ./scales { Scale }
 import ./studies { Effect }
 import ./weighting { Centered }
 
+// The effect of a study that has a subgroup.
+pub data Member { subgroup: Text, effect: Effect }
+
 // Under random effects, each subgroup has its own variance between studies.
 pub data Subgroup { name: Text, pooled: Fit }
 
@@ -22,9 +25,9 @@ pub data Scatter {
 // One subgroup's pooled effect less another's.
 pub data Difference { estimate: F64, standard_error: F64, interval: Interval, p_value: F64 }
 
-// Takes each effect with its subgroup's name, and returns the subgroups in order of appearance.
-pub fn fit_each(members: [(Text, Effect)], scale: Scale, options: Options) -> List<Subgroup> {
-  claim every member in members { result.count(group => group.name == member.0) == 1 }
+// Returns the subgroups in order of appearance.
+pub fn fit_each(members: [Member], scale: Scale, options: Options) -> List<Subgroup> {
+  claim every member in members { result.count(group => group.name == member.subgroup) == 1 }
   claim every group in result {
     not effects_of(members, group.name).is_empty()
       and identical(group.pooled, fits.fit(effects_of(members, group.name), scale, options))
@@ -33,11 +36,11 @@ pub fn fit_each(members: [(Text, Effect)], scale: Scale, options: Options) -> Li
   claim result.sum(group => group.pooled.study_count) == members.size
   claim result.size <= members.size
 
-  groups = members.group_by(member => member.0)
-  proof sum_by_groups(members, member => member.0, groups, _ => 1)
+  groups = members.group_by(member => member.subgroup)
+  proof sum_by_groups(members, member => member.subgroup, groups, _ => 1)
   groups.map((name, group) => Subgroup {
     name,
-    pooled: fits.fit(group.map(member => member.1), scale, options),
+    pooled: fits.fit(group.map(member => member.effect), scale, options),
   })
 }
 
@@ -112,6 +115,6 @@ fn allowance(pooled: Fit, common_variance: F64) -> F64 {
 
 // The claims are written in terms of this definition, which the code doesn't use.
 
-pub spec fn effects_of(members: [(Text, Effect)], name: Str) -> [Effect] {
-  members.filter(member => member.0 == name).map(member => member.1)
+pub spec fn effects_of(members: [Member], name: Str) -> [Effect] {
+  members.filter(member => member.subgroup == name).map(member => member.effect)
 }

@@ -22,12 +22,12 @@ pub proof fn leaving_out_is_a_rerun(
   claim if pool(rest, scale, options) fails _ { analysis.weighted[index].without is none }
 
   spec position = analysis.weighted[index].position
-  spec effects = usable(given, scale, options)
-  usable_around(given, position, scale, options)
+  spec effects = usable_effects(given, scale, options)
+  usable_effects_around(given, position, scale, options)
   prove identical(analysis.weighted.map(study => study.effect), effects)
-  prove index == usable(given[..position], scale, options).size
-  prove usable(given[..position + 1], scale, options).size == index + 1
-  prove identical(usable(rest, scale, options), effects[..index] + effects[index + 1..])
+  prove index == usable_effects(given[..position], scale, options).size
+  prove usable_effects(given[..position + 1], scale, options).size == index + 1
+  prove identical(usable_effects(rest, scale, options), effects[..index] + effects[index + 1..])
 }
 
 // An excluded study has no say in the pooled result, whatever its numbers are.
@@ -46,9 +46,9 @@ pub proof fn excluded_changes_nothing(
   claim if pool(rest, scale, options) returns rerun { identical(rerun.pooled, analysis.pooled) }
 
   spec position = analysis.excluded[index].position
-  usable_around(given, position, scale, options)
+  usable_effects_around(given, position, scale, options)
   prove explains(given, analysis.excluded[index], scale, options)
-  prove identical(usable(rest, scale, options), usable(given, scale, options))
+  prove identical(usable_effects(rest, scale, options), usable_effects(given, scale, options))
 }
 
 // A study that's excluded, or has no subgroup, has no say in any comparison.
@@ -73,13 +73,13 @@ pub proof fn outsider_changes_no_comparison(
       and identical(rerun.difference(first, second), analysis.difference(first, second))
   }
 
-  labeled_join(given[..position + 1], given[position + 1..], scale, options)
-  labeled_join(given[..position], [given[position]], scale, options)
-  labeled_join(given[..position], given[position + 1..], scale, options)
+  usable_members_join(given[..position + 1], given[position + 1..], scale, options)
+  usable_members_join(given[..position], [given[position]], scale, options)
+  usable_members_join(given[..position], given[position + 1..], scale, options)
 
   // This study adds nothing between the two halves.
-  prove labeled([given[position]], scale, options).is_empty()
-  prove identical(labeled(rest, scale, options), labeled(given, scale, options))
+  prove usable_members([given[position]], scale, options).is_empty()
+  prove identical(usable_members(rest, scale, options), usable_members(given, scale, options))
 }
 
 spec fn leaves_out(given: [Study], position: Size, rest: [Study]) -> Bool {
@@ -87,39 +87,39 @@ spec fn leaves_out(given: [Study], position: Size, rest: [Study]) -> Bool {
 }
 
 // Splits the usable effects at a study, with that study and without it.
-proof fn usable_around(given: [Study], position: Size, scale: Scale, options: Options) {
+proof fn usable_effects_around(given: [Study], position: Size, scale: Scale, options: Options) {
   require position < given.size
 
   spec before = given[..position]
   spec after = given[position + 1..]
-  spec own = usable([given[position]], scale, options)
+  spec own = usable_effects([given[position]], scale, options)
   claim identical(
-    usable(given, scale, options),
-    usable(before, scale, options) + own + usable(after, scale, options),
+    usable_effects(given, scale, options),
+    usable_effects(before, scale, options) + own + usable_effects(after, scale, options),
   )
   claim identical(
-    usable(before + after, scale, options),
-    usable(before, scale, options) + usable(after, scale, options),
+    usable_effects(before + after, scale, options),
+    usable_effects(before, scale, options) + usable_effects(after, scale, options),
   )
 
   // Each study converts by itself, so the list can be cut on either side of this one.
-  usable_join(given[..position + 1], after, scale, options)
-  usable_join(before, [given[position]], scale, options)
+  usable_effects_join(given[..position + 1], after, scale, options)
+  usable_effects_join(before, [given[position]], scale, options)
 
   // The two sides are then joined without it.
-  usable_join(before, after, scale, options)
+  usable_effects_join(before, after, scale, options)
 }
 
-proof fn usable_join(first: [Study], second: [Study], scale: Scale, options: Options) {
+proof fn usable_effects_join(first: [Study], second: [Study], scale: Scale, options: Options) {
   claim identical(
-    usable(first + second, scale, options),
-    usable(first, scale, options) + usable(second, scale, options),
+    usable_effects(first + second, scale, options),
+    usable_effects(first, scale, options) + usable_effects(second, scale, options),
   )
 }
 
-proof fn labeled_join(first: [Study], second: [Study], scale: Scale, options: Options) {
+proof fn usable_members_join(first: [Study], second: [Study], scale: Scale, options: Options) {
   claim identical(
-    usable_with_labels(first + second, scale, options),
-    usable_with_labels(first, scale, options) + usable_with_labels(second, scale, options),
+    usable_members(first + second, scale, options),
+    usable_members(first, scale, options) + usable_members(second, scale, options),
   )
 }
