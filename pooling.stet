@@ -17,7 +17,7 @@ import ./screening { Screened, explains, gives, is_rising, screen, usable_effect
 import ./studies
 import ./subgroups { Member }
 
-part proofs/cap, proofs/corrections, proofs/fallback, proofs/members, proofs/reruns
+part promises, proofs/cap, proofs/corrections, proofs/fallback, proofs/members, proofs/reruns
 
 pub type Scale = scales.Scale
 
@@ -98,186 +98,20 @@ pub NothingToPool is Shown {
 pub fn pool(given: [Study], scale: Scale, options: Options = Options {}) -> Analysis
     fails NothingToPool {
   claim terminates
-
-  // Every study is either weighted or excluded, and only once.
-  claim if succeeds { result.weighted.size + result.excluded.size == given.size }
-  claim if succeeds {
-    every position in 0..given.size {
-      result.weighted.count(study => study.position == position)
-          + result.excluded.count(study => study.position == position)
-        == 1
-    }
-  }
-
-  // Each has its own effect or its own reason, and one usable study is enough.
-  claim if succeeds {
-    (every study in result.weighted { gives(given, study.position, study.effect, scale, options) })
-      and every study in result.excluded { explains(given, study, scale, options) }
-  }
-
-  claim every study in given {
-    if admit(study.evidence, scale, options) succeeds { succeeds }
-  }
-
-  // A failure lists every study in its own place, with its own reason.
-  claim if fails failure {
-    failure.excluded.size == given.size and every position, study in failure.excluded {
-      study.position == position and explains(given, study, scale, options)
-    }
-  }
-
-  // The result keeps the scale, the labels and the order that it was given.
-  claim if succeeds { result.scale == scale }
-  claim if succeeds {
-    every study in result.weighted {
-      study.name == given[study.position].name and study.subgroup == given[study.position].subgroup
-    }
-  }
-
-  claim if succeeds {
-    is_rising(result.weighted.map(study => study.position))
-      and is_rising(result.excluded.map(study => study.position))
-  }
-
-  // A study is weighted only on a scale that it's compatible with, and has a correction on record
-  // exactly when it has a count of zero.
-  claim if succeeds {
-    every study in result.weighted {
-      given[study.position].evidence.is_compatible(scale)
-        and (study.effect.correction is not none) == given[study.position].evidence.has_zero_count()
-    }
-  }
-
-  // Mantel and Haenszel's model weights only counts, and has them as they were given.
-  claim if succeeds and options.model is :mantel_haenszel {
-    every study in result.weighted {
-      given[study.position].evidence is :counts(counts) and study.effect.counts == counts
-    }
-  }
-
-  // The weighted effects depend on nothing but the usable studies. reruns.stet builds on this.
-  claim if succeeds {
-    identical(result.weighted.map(study => study.effect), usable_effects(given, scale, options))
-  }
-
-  claim if succeeds {
-    every index, study in result.weighted {
-      index == usable_effects(given[..study.position], scale, options).size
-    }
-  }
-
   claim fails == usable_effects(given, scale, options).is_empty()
+  claim if fails failure { explains_every_study(failure, given, scale, options) }
 
-  // Only the weighted studies are pooled, and each repeat leaves out just its own study.
-  claim if succeeds {
-    identical(result.pooled, fits.fit(result.weighted.map(study => study.effect), scale, options))
-  }
-
-  claim if succeeds {
-    every index, study in result.weighted {
-      identical(
-        study.without,
-        influence.fit_without(result.weighted.map(each => each.effect), index, scale, options),
-      )
-    }
-  }
-
-  claim if succeeds {
-    every study in result.weighted {
-      study.is_decisive
-        == (influence.shows_effect(study.without) != influence.shows_effect(result.pooled))
-    }
-  }
-
-  // Studies are capped only if one is above the cap. None is then left above it, unless an equal
-  // share would be.
-  claim if succeeds
-      and fits.has_nothing_to_cap(result.weighted.map(study => study.effect), result.pooled) {
-    result.pooled.capped_count == 0
-  }
-
-  claim if succeeds and result.pooled.capped_count > 0 {
-    every study in result.weighted {
-      capping.is_within(study.weight, options.cap, result.weighted.size)
-    }
-  }
-
-  // With none capped, each study has its own share of the weight.
-  claim if succeeds and options.model is not :mantel_haenszel and result.pooled.capped_count == 0 {
-    every study in result.weighted {
-      identical(
-        study.weight,
-        inverse_variance.share_of(
-          study.effect,
-          result.weighted.map(each => each.effect),
-          result.pooled,
-        ),
-      )
-    }
-  }
-
-  claim if succeeds and options.model is :mantel_haenszel {
-    identical(
-      result.weighted.map(study => study.weight),
-      mantel_haenszel.shares(result.pooled, result.weighted.map(study => study.effect), scale),
-    )
-  }
-
-  // The pooled effect is outside the estimates only for a ratio of that model, where a study has a
-  // zero.
-  claim if succeeds {
-    fits.is_among(result.pooled.estimate, result.weighted.map(study => study.effect))
-      or (options.model is :mantel_haenszel
-        and scale is :log_odds_ratio | :log_risk_ratio
-        and any study in result.weighted { given[study.position].evidence.has_zero_count() })
-  }
-
-  // Each subgroup is listed once, and is the same model fitted to just its own weighted studies.
-  claim if succeeds {
-    every study in result.weighted {
-      if study.subgroup is some(name) { result.subgroups.count(group => group.name == name) == 1 }
-    }
-  }
-
-  claim if succeeds {
-    every group in result.subgroups {
-      not effects_in_subgroup(result.weighted, group.name).is_empty()
-        and identical(
-          group.pooled,
-          fits.fit(effects_in_subgroup(result.weighted, group.name), scale, options),
-        )
-    }
-  }
-
-  // The subgroups depend on nothing but the usable studies that have one.
-  claim if succeeds {
-    identical(
-      result.subgroups,
-      subgroups.fit_each(usable_members(given, scale, options), scale, options),
-    )
-  }
-
-  claim if succeeds {
-    identical(result.between_subgroups, subgroups.compare(result.subgroups, options.model))
-  }
-
-  claim if succeeds {
-    identical(result.within_subgroups, subgroups.scatter_within(result.subgroups, options.model))
-  }
-
-  // Only a random model has a spare count, and it can't compare subgroups if that's 0.
-  claim if succeeds {
-    if result.within_subgroups is some(within) {
-      not options.model.is_fixed() and within.spare_count == spare_count(result)
-    } else {
-      options.model.is_fixed() or spare_count(result) == 0
-    }
-  }
-
-  claim if succeeds {
-    (result.between_subgroups is not none)
-      == (result.subgroups.size >= 2 and (options.model.is_fixed() or spare_count(result) > 0))
-  }
+  // promises.stet spells each of these out.
+  claim if succeeds { lists_each_study_once(result, given) }
+  claim if succeeds { keeps_what_was_given(result, given, scale, options) }
+  claim if succeeds { converts_soundly(result, given, scale, options) }
+  claim if succeeds { weights_the_usable_studies(result, given, scale, options) }
+  claim if succeeds { pools_the_weighted_studies(result, given, scale, options) }
+  claim if succeeds { shares_out_the_weight(result, scale, options) }
+  claim if succeeds { respects_the_cap(result, options) }
+  claim if succeeds { leaves_each_study_out(result, scale, options) }
+  claim if succeeds { fits_each_subgroup(result, given, scale, options) }
+  claim if succeeds { compares_the_subgroups(result, options.model) }
 
   Screened { accepted, excluded } = screen(given, scale, options)
   if accepted.is_empty() { fail NothingToPool { excluded } }
@@ -361,14 +195,4 @@ fn weighted_members(weighted: [Weighted]) -> List<Member> {
     subgroup,
     effect: study.effect,
   }))
-}
-
-// The claims are written in terms of these definitions, which the code doesn't use.
-
-spec fn effects_in_subgroup(weighted: [Weighted], subgroup: Str) -> [Effect] {
-  weighted.filter(study => study.subgroup == subgroup).map(study => study.effect)
-}
-
-spec fn spare_count(analysis: Analysis) -> Int {
-  analysis.weighted.count(study => study.subgroup is not none) - analysis.subgroups.size
 }
