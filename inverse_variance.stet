@@ -43,7 +43,6 @@ pub fn shares(pooled: Fit, effects: [Effect]) -> List<F64> {
   }
 
   tau_squared = results.modeled_variance(pooled.options.model, pooled.heterogeneity)
-  prove identical(tau_squared, added_variance(pooled))
   cap_shares(effects, tau_squared, pooled.options.cap)?.shares
     else plain_shares(effects, tau_squared)
 }

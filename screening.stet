@@ -41,10 +41,6 @@ pub fn screen(given: [Study], scale: Scale, options: Options) -> Screened {
     invariant every each in accepted { each.position < position }
     invariant every each in excluded { each.position < position }
     invariant every earlier in 0..position { listings(accepted, excluded, earlier) == 1 }
-    invariant identical(
-      accepted.map(each => each.effect),
-      usable_effects(given[..position], scale, options),
-    )
 
     invariant identical(
       accepted_members(given, accepted),

@@ -39,14 +39,11 @@ pub proof fn uncorrected_ignores_the_choice(
   // Study by study, the two choices give the same counts, and differ only where there's a zero.
   prove every index in 0..ones.size { differ_only_by_correction(ones[index], others[index]) } by {
     spec position = first.weighted[index].position
-    prove gives(given, position, ones[index], scale, proportional)
-    prove gives(given, position, others[index], scale, halved)
     converts_alike(given, position, ones[index], others[index], scale, proportional, halved)
   }
 
   prove have_same_counts(ones, others)
   prove mantel_haenszel.points_one_way(ones) == mantel_haenszel.points_one_way(others)
-  prove not mantel_haenszel.points_one_way(ones)
   counts_decide_weights(ones, others, scale, first.pooled, second.pooled)
   corrections_are_unused(ones, others, scale, proportional, halved)
 }

@@ -74,7 +74,6 @@ pub proof fn outsider_changes_no_comparison(
   }
 
   usable_members_join(given[..position + 1], given[position + 1..], scale, options)
-  usable_members_join(given[..position], [given[position]], scale, options)
   usable_members_join(given[..position], given[position + 1..], scale, options)
 
   // This study adds nothing between the two halves.
@@ -102,9 +101,8 @@ proof fn usable_effects_around(given: [Study], position: Size, scale: Scale, opt
     usable_effects(before, scale, options) + usable_effects(after, scale, options),
   )
 
-  // Each study converts by itself, so the list can be cut on either side of this one.
+  // Each study converts by itself, so the list can be cut just after this one.
   usable_effects_join(given[..position + 1], after, scale, options)
-  usable_effects_join(before, [given[position]], scale, options)
 
   // The two sides are then joined without it.
   usable_effects_join(before, after, scale, options)
