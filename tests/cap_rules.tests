@@ -1,8 +1,8 @@
 // What has to hold of every cap, whatever the formula is.
-import pooling { Analysis, Cap, Estimator, Fit, Options, Scale, Study, pool }
+import pooling { Analysis, Cap, Fit, Options, Scale, Study, pool }
 import ./helpers {
-  Drawn, ForEstimates, Wild, bcg_trials, from_drawn, from_wild, grams, in_grams,
-  models_for_estimates,
+  Everyday, ForEstimates, Wild, bcg_trials, dealt, from_everyday, from_wild, grams, in_grams,
+  models_for_estimates, weights,
 }
 
 type Percent = Int where 1 <= it <= 100
@@ -15,13 +15,13 @@ fn expect_harmless_fit(got: Fit, plain: Fit) {
 }
 
 fn expect_fair_weights(got: Analysis, plain: Analysis, cap: Cap) {
-  weights = got.weighted.map(study => study.weight)
-  limit = max(cap, 1.0 / F64(weights.size))
-  expect weights.sum().is_near(1.0, 1e-12)
-  expect weights.all(weight => 0.0 < weight <= limit + 1e-13)
-  expect weights.count(weight => weight == limit) >= got.pooled.capped_count
+  shares = weights(got)
+  limit = max(cap, 1.0 / F64(shares.size))
+  expect shares.sum().is_near(1.0, 1e-12)
+  expect shares.all(weight => 0.0 < weight <= limit + 1e-13)
+  expect shares.count(weight => weight == limit) >= got.pooled.capped_count
   if plain.weighted.all(study => study.weight <= cap) {
-    expect got.pooled.capped_count == 0 and weights == plain.weighted.map(study => study.weight)
+    expect got.pooled.capped_count == 0 and shares == weights(plain)
   }
 
   for first in got.weighted {
@@ -34,7 +34,7 @@ fn expect_fair_weights(got: Analysis, plain: Analysis, cap: Cap) {
 
 // Deals the studies into two subgroups, and compares each result with the one that has no cap.
 fn expect_harmless(studies: [Study], scale: Scale, options: Options) {
-  given = List.filled_by(studies.size, i => studies[i].in_subgroup("{i % 2}"))
+  given = dealt(studies, 2)
   plain = pool(given, scale, Options { ..options, cap: 1.0 }) catch _ { return }
   got = pool(given, scale, options)
   expect got.excluded == plain.excluded
@@ -51,12 +51,12 @@ fn expect_harmless(studies: [Study], scale: Scale, options: Options) {
 }
 
 test "a cap does everyday studies no harm" (
-  drawn: List<Drawn>,
+  drawn: List<Everyday>,
   options: ForEstimates,
   percent: Percent,
 ) {
   cap = each(options.cap, F64(percent) / 100.0)
-  expect_harmless(from_drawn(drawn), grams(), Options { ..options, cap })
+  expect_harmless(from_everyday(drawn), grams(), Options { ..options, cap })
 }
 
 test "a cap does no harm to any mix of magnitudes" (

@@ -2,7 +2,10 @@
 import pooling { Analysis, Cap, Fit, Interval, Options, Study, pool }
 import sim
 import tasks
-import ./helpers { bcg_trials, grams, heterogeneity, in_grams, models_for_estimates, rounded }
+import ./helpers {
+  bcg_trials, decisive_names, grams, heterogeneity, in_grams, models_for_estimates, rounded,
+  rounded_weights,
+}
 
 fn six_labs() -> List<Study> {
   [
@@ -15,12 +18,8 @@ fn six_labs() -> List<Study> {
   ]
 }
 
-fn fixed(given: [Study], cap: Cap) -> Analysis {
+fn under_cap(given: [Study], cap: Cap) -> Analysis {
   pool(given, grams(), Options { model: :fixed, cap })
-}
-
-fn weights(analysis: Analysis) -> List<F64> {
-  analysis.weighted.map(study => study.weight.round_to(5))
 }
 
 // Returns how many studies were capped, the effect and its standard error.
@@ -36,15 +35,15 @@ fn without(analysis: Analysis, index: Size) -> Fit {
 
 test "by default, one lab can have most of the weight" {
   analysis = pool(six_labs(), grams(), Options { model: :fixed })
-  expect weights(analysis)[0] == 0.84986
+  expect rounded_weights(analysis)[0] == 0.84986
   expect analysis.pooled.capped_count == 0 and analysis.pooled.estimate.round_to(5) == 0.0611
-  expect analysis.decisive().map(study => study.name) == ["B"]
+  expect decisive_names(analysis) == ["B"]
   expect heterogeneity(analysis).q_test.q.round_to(5) == 29.78369
 }
 
 test "a capped lab's excess goes to the others in proportion" {
-  analysis = fixed(six_labs(), 0.7)
-  expect weights(analysis) == [0.7, 0.18868, 0.04717, 0.03019, 0.01698, 0.01698]
+  analysis = under_cap(six_labs(), 0.7)
+  expect rounded_weights(analysis) == [0.7, 0.18868, 0.04717, 0.03019, 0.01698, 0.01698]
   expect outcome(analysis.pooled) == (1, 0.10211, 0.01999)
   expect analysis.decisive().is_empty()
   expect heterogeneity(analysis).q_test.q.round_to(5) == 29.78369
@@ -54,23 +53,24 @@ test "a capped lab's excess goes to the others in proportion" {
 }
 
 test "one lab's excess can take another above the cap" {
-  analysis = fixed(six_labs(), 0.3)
-  expect weights(analysis) == [0.3, 0.3, 0.16949, 0.10847, 0.06102, 0.06102]
+  analysis = under_cap(six_labs(), 0.3)
+  expect rounded_weights(analysis) == [0.3, 0.3, 0.16949, 0.10847, 0.06102, 0.06102]
   expect outcome(analysis.pooled) == (2, 0.20922, 0.03656)
   expect ends(analysis.pooled.interval) == (0.13757, 0.28087)
   expect outcome(without(analysis, 0)) == (1, 0.28814, 0.05757)
-  expect weights(fixed(six_labs()[1..], 0.3))[0] == 0.3
+  expect rounded_weights(under_cap(six_labs()[1..], 0.3))[0] == 0.3
 }
 
 test "random effects can bring every lab under the cap" {
   analysis = pool(six_labs(), grams(), Options { cap: 0.3 })
   expect Fit { ..analysis.pooled, options: Options {} } == pool(six_labs(), grams()).pooled
-  expect weights(analysis)[0] == 0.28237 and analysis.pooled.estimate.round_to(5) == 0.21213
+  expect rounded_weights(analysis)[0] == 0.28237 and analysis.pooled.estimate.round_to(5) == 0.21213
 }
 
 test "under random effects, a cap leaves the variance between studies alone" {
   analysis = pool(six_labs(), grams(), Options { cap: 0.25 })
-  expect outcome(analysis.pooled) == (2, 0.22075, 0.0734) and weights(analysis)[2] == 0.17071
+  expect outcome(analysis.pooled) == (2, 0.22075, 0.0734)
+    and rounded_weights(analysis)[2] == 0.17071
   expect heterogeneity(analysis).tau_squared.round_to(5) == 0.01858
   expect analysis.pooled.next_study() is some(range) and ends(range) == (-0.20911, 0.65062)
 }
@@ -84,7 +84,7 @@ test "Hartung and Knapp's factor comes from before the cap" {
 }
 
 test "each subgroup is capped from its own studies, and compared by that result" {
-  analysis = fixed(six_labs(), 0.5)
+  analysis = under_cap(six_labs(), 0.5)
   expect analysis.pooled.capped_count == 1 and analysis.pooled.estimate.round_to(5) == 0.15686
   expect analysis.subgroups.map(group => outcome(group.pooled))
     == [(1, 0.11515, 0.05241), (1, 0.341, 0.06708)]
@@ -98,7 +98,7 @@ test "each subgroup is capped from its own studies, and compared by that result"
 }
 
 test "a study that's exactly at the cap isn't capped" {
-  analysis = fixed(in_grams([(1.0, 1.0), (2.0, 2.0), (3.0, 2.0), (4.0, 2.0), (5.0, 2.0)]), 0.5)
+  analysis = under_cap(in_grams([(1.0, 1.0), (2.0, 2.0), (3.0, 2.0), (4.0, 2.0), (5.0, 2.0)]), 0.5)
   expect analysis.weighted[0].weight == 0.5
   expect analysis.pooled.capped_count == 0 and analysis.pooled.estimate == 2.25
   expect outcome(without(analysis, 1)) == (1, 2.5, 0.76376)
@@ -107,14 +107,15 @@ test "a study that's exactly at the cap isn't capped" {
 test "a study at the cap isn't capped in any unit, whichever way its weight rounds" {
   error = F64(each(1..=100)) / 100.0
   given = in_grams([(1.0, error)] + List.filled(4, (2.0, 2.0 * error)))
-  expect fixed(given, 0.5).pooled.capped_count == 0
+  expect under_cap(given, 0.5).pooled.capped_count == 0
 }
 
 test "Mantel and Haenszel's model takes no notice of the cap" {
   plain = pool(bcg_trials(), :log_odds_ratio, Options { model: :mantel_haenszel })
   analysis = pool(bcg_trials(), :log_odds_ratio, Options { model: :mantel_haenszel, cap: 0.2 })
   expect analysis.pooled.capped_count == 0 and analysis.pooled.estimate.exp().round_to(5) == 0.62287
-  expect weights(analysis) == weights(plain) and weights(analysis).any(weight => weight > 0.2)
+  expect rounded_weights(analysis) == rounded_weights(plain)
+    and rounded_weights(analysis).any(weight => weight > 0.2)
 }
 
 test "a cap that's out of range is refused, as a bad confidence is" {
@@ -127,36 +128,36 @@ test "a cap that's out of range is refused, as a bad confidence is" {
 }
 
 test "a subgroup that's too small to meet the cap weights its studies equally" {
-  north = fixed(six_labs(), 0.3).subgroups[0].pooled
+  north = under_cap(six_labs(), 0.3).subgroups[0].pooled
   expect outcome(north) == (2, 0.12333, 0.07803)
 }
 
 test "a lone study keeps all of the weight, and its own result" {
   options = Options { model: each(models_for_estimates), cap: 0.3 }
-  expect weights(pool(six_labs()[..1], grams(), options)) == [1.0]
+  expect rounded_weights(pool(six_labs()[..1], grams(), options)) == [1.0]
 
   pair = pool(six_labs()[..2], grams(), options)
-  expect weights(pair) == [0.5, 0.5] and pair.pooled.capped_count == 1
+  expect rounded_weights(pair) == [0.5, 0.5] and pair.pooled.capped_count == 1
   expect outcome(without(pair, 0)) == (0, 0.3, 0.06)
 }
 
 test "a cap can hand weight to a study that knows almost nothing" {
   given = in_grams(List.filled(3, (0.5, 0.1)) + [(-20.0, 50.0)])
-  plain = fixed(given, 1.0)
+  plain = under_cap(given, 1.0)
   expect outcome(plain.pooled) == (0, 0.49997, 0.05773) and plain.decisive().is_empty()
 
-  capped = fixed(given, 0.3)
+  capped = under_cap(given, 0.3)
   expect outcome(capped.pooled) == (3, -1.55, 5.00027) and rounded(capped.weighted[3].weight) == 0.1
-  expect capped.decisive().map(study => study.name) == ["3"]
+  expect decisive_names(capped) == ["3"]
 }
 
 test "a cap can make studies decisive just by how many are left" {
   given = in_grams(List.filled(4, (0.5, 0.1)) + [(0.5, 50.0)])
-  plain = fixed(given, 1.0)
+  plain = under_cap(given, 1.0)
   expect outcome(plain.pooled) == (0, 0.5, 0.05) and plain.decisive().is_empty()
 
-  capped = fixed(given, 0.3)
+  capped = under_cap(given, 0.3)
   expect outcome(capped.pooled) == (0, 0.5, 0.05)
-  expect capped.decisive().map(study => study.name) == ["0", "1", "2", "3"]
+  expect decisive_names(capped) == ["0", "1", "2", "3"]
   expect outcome(without(capped, each(0..4))) == (3, 0.5, 5.00027)
 }

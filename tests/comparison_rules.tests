@@ -2,13 +2,8 @@
 import pooling { Estimator, Model, Options, Study, pool }
 import random
 import ./helpers {
-  Drawn, ForEstimates, Wild, from_drawn, from_wild, grams, in_grams, models_for_estimates,
-  with_and_without_cap,
-}
-
-// Deals the studies into this many subgroups, which are named by number.
-fn dealt(given: [Study], count: Int) -> List<Study> {
-  List.filled_by(given.size, i => given[i].in_subgroup("{i % count}"))
+  Everyday, ForEstimates, Wild, dealt, from_everyday, from_wild, grams, in_grams,
+  models_for_estimates, with_and_without_cap,
 }
 
 fn expect_sound_comparisons(given: [Study], options: Options) {
@@ -30,8 +25,8 @@ fn expect_sound_comparisons(given: [Study], options: Options) {
   }
 }
 
-test "everyday studies give sound comparisons" (drawn: List<Drawn>, options: ForEstimates) {
-  expect_sound_comparisons(dealt(from_drawn(drawn), each(2, 4)), with_and_without_cap(options))
+test "everyday studies give sound comparisons" (drawn: List<Everyday>, options: ForEstimates) {
+  expect_sound_comparisons(dealt(from_everyday(drawn), each(2, 4)), with_and_without_cap(options))
 }
 
 test "any mix of magnitudes gives sound comparisons" (drawn: List<Wild>, options: ForEstimates) {
@@ -47,12 +42,12 @@ test "the corners of the accepted range give sound comparisons" {
 }
 
 test "excluded and unlabeled studies have no say" (
-  drawn: List<Drawn>,
+  drawn: List<Everyday>,
   unlabeled: List<Wild>,
   chosen: ForEstimates,
 ) {
   options = with_and_without_cap(chosen)
-  members = dealt(from_drawn(drawn), 3)
+  members = dealt(from_everyday(drawn), 3)
   if members.is_empty() { return }
   excluded = dealt(in_grams(List.filled(4, (9.0, 0.0))), 4).reversed()
   others = excluded + from_wild(unlabeled)

@@ -1,5 +1,5 @@
 // How subgroups are compared under random effects, where a small one shows little of its variance.
-import pooling { Analysis, Difference, Interval, Model, Options, QTest, Study, pool }
+import pooling { Analysis, Difference, Interval, Options, QTest, Study, pool }
 import ./helpers { grams, in_grams, models_for_estimates, rounded }
 
 // Makes a study of each value, with a standard error of 0.1.

@@ -1,5 +1,7 @@
 import pooling { Added, Arm, Correction, Effect, Model, Options, Scale, Study, ZeroCounts, pool }
-import ./helpers { bcg_trials, heterogeneity, rounded, trial }
+import ./helpers {
+  bcg_trials, each_count_scale, each_ratio, from_cells, heterogeneity, rounded, trial,
+}
 
 const nothing = Added { treated: 0.0, control: 0.0 }
 const halves = Added { treated: 0.5, control: 0.5 }
@@ -17,8 +19,6 @@ fn effect(
 
   analysis.weighted[0].effect
 }
-
-fn each_count_scale() -> Scale { each(:log_odds_ratio, :log_risk_ratio, :risk_difference) }
 
 fn is_about(got: Effect, value: F64, variance: F64) -> Bool {
   got.value.is_near(value, 1e-6) and got.standard_error.powi(2).is_near(variance, 1e-6)
@@ -84,7 +84,7 @@ test "a zero changes only the standard error of a risk difference" {
 }
 
 test "counts that can't be weighted say why" {
-  ratio: Scale = each(:log_odds_ratio, :log_risk_ratio)
+  ratio = each_ratio()
   expect effect(trial((1, 9), (2, 9)), :fisher_z) fails :incompatible_scale
   expect effect(trial((0, 9), (0, 5)), ratio) fails :no_events
   expect effect(trial((9, 9), (5, 5)), ratio) fails :only_events
@@ -95,7 +95,7 @@ test "counts that can't be weighted say why" {
 }
 
 test "a group that's empty or negative doesn't pass for one with nothing but events" {
-  ratio: Scale = each(:log_odds_ratio, :log_risk_ratio)
+  ratio = each_ratio()
   model = each(Model.all)
   expect effect(trial((9, 9), (0, 0)), ratio, :half, model) fails :too_few_subjects
   expect effect(trial((-1, -1), (9, 9)), ratio, :half, model) fails :impossible_value
@@ -123,7 +123,7 @@ test "a zero is corrected in groups of any size" {
 test "the default correction never turns an effect around" (a: u8, b: u8, c: u16, d: u16) {
   ahead = Int(a) * Int(d) - Int(b) * Int(c)
   if ahead == 0 { return }
-  study = trial((a, Int(a) + b), (c, Int(c) + d))
+  study = from_cells(a, b, c, d)
   scale = each_count_scale()
   expect (effect(study, scale).value > 0.0) == (ahead > 0)
 }
@@ -145,7 +145,7 @@ fn textbook(counts: Table, added: Added, scale: Scale) -> (F64, F64) {
 
 fn expect_recorded_correction(counts: Table, scale: Scale, policy: ZeroCounts) {
   Table { a, b, c, d } = counts
-  study = trial((a, a + b), (c, c + d))
+  study = from_cells(a, b, c, d)
   has_zero = [a, b, c, d].has(0)
   is_ratio = scale is not :risk_difference
   model: Model = each(:random, :mantel_haenszel)

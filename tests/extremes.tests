@@ -1,4 +1,4 @@
-import pooling { Analysis, Estimator, Model, Options, Scale, Study, pool }
+import pooling { Analysis, Estimator, Options, Scale, Study, pool }
 import ./helpers {
   ForEstimates, Wild, five_labs, from_wild, grams, heterogeneity, in_grams, models_for_estimates,
   with_and_without_cap,

@@ -1,11 +1,9 @@
 import pooling { Excluded, Interval, NothingToPool, Options, Sample, Study, pool }
-import ./helpers { grams, in_grams, rounded, spans }
-
-const fixed = Options { model: :fixed }
+import ./helpers { fixed, grams, in_grams, rounded, rounded_weights, spans, weights }
 
 test "studies are weighted by their precision" {
   analysis = pool(in_grams([(1.0, 1.0), (6.0, 0.5)]), grams(), fixed)
-  expect analysis.weighted.map(study => study.weight) == [0.2, 0.8]
+  expect weights(analysis) == [0.2, 0.8]
   expect analysis.pooled.study_count == 2
   expect analysis.pooled.estimate == 5.0
   expect analysis.pooled.standard_error == 0.2.sqrt()
@@ -23,7 +21,7 @@ test "correlations are pooled with an estimate that's already Fisher's z" {
   analysis = pool(given, :fisher_z, fixed)
   expect analysis.excluded
     == [Excluded { position: 3, name: "perfect", reason: :perfect_correlation }]
-  expect analysis.weighted.map(study => rounded(study.weight)) == [0.11111, 0.44444, 0.44444]
+  expect rounded_weights(analysis) == [0.11111, 0.44444, 0.44444]
   expect rounded(analysis.pooled.estimate) == 0.28749
   expect rounded(analysis.pooled.standard_error) == 0.06667
   expect rounded(analysis.scale.back_transform(analysis.pooled.estimate)) == 0.27982

@@ -1,4 +1,9 @@
-import pooling { Analysis, Arm, Heterogeneity, Interval, Model, Options, Scale, Study }
+// What the test files in this folder have in common.
+import pooling { Analysis, Arm, Fit, Heterogeneity, Interval, Model, Options, Scale, Study }
+
+pub const fixed = Options { model: :fixed }
+pub const by_counts = Options { model: :mantel_haenszel }
+pub const with_halves = Options { ..by_counts, zero_counts: :half }
 
 // Mantel and Haenszel's model excludes every estimate, so it has tests of its own, on counts.
 pub const models_for_estimates: List<Model> =
@@ -11,6 +16,10 @@ pub fn with_and_without_cap(options: Options) -> Options {
   Options { ..options, cap: each(options.cap, 1.0) }
 }
 
+pub fn each_count_scale() -> Scale { each(:log_odds_ratio, :log_risk_ratio, :risk_difference) }
+
+pub fn each_ratio() -> Scale { each(:log_odds_ratio, :log_risk_ratio) }
+
 pub fn grams() -> Scale { :mean_difference("g") }
 
 // Makes a study in grams from each estimate and standard error, named by its position.
@@ -20,6 +29,8 @@ pub fn in_grams(results: [(F64, F64)]) -> List<Study> {
 
 // Worked examples give their numbers to five places.
 pub fn rounded(value: F64) -> F64 { value.round_to(5) }
+
+pub fn rounded_weights(analysis: Analysis) -> List<F64> { weights(analysis).map(rounded) }
 
 pub fn spans(interval: Interval, low: F64, high: F64) -> Bool {
   interval.low.is_near(low, 1e-8) and interval.high.is_near(high, 1e-8)
@@ -38,6 +49,9 @@ pub fn trial(treated: (Int, Int), control: (Int, Int)) -> Study {
     Arm { events: control.0, total: control.1 },
   )
 }
+
+// Takes the events and non-events of the treated group, and then of the controls.
+pub fn from_cells(a: Int, b: Int, c: Int, d: Int) -> Study { trial((a, a + b), (c, c + d)) }
 
 // The trials of the BCG vaccine, from Colditz et al. (1994).
 pub fn bcg_trials() -> List<Study> {
@@ -58,14 +72,34 @@ pub fn bcg_trials() -> List<Study> {
   ]
 }
 
+// Deals the studies into these subgroups in turn.
+pub fn dealt_into(given: [Study], names: [Text]) -> List<Study> {
+  List.filled_by(given.size, i => given[i].in_subgroup(names[i % names.size]))
+}
+
+// Deals the studies into this many subgroups, which are named by number.
+pub fn dealt(given: [Study], count: Size) -> List<Study> {
+  dealt_into(given, List.filled_by(count, i => "{i}"))
+}
+
+pub fn weights(analysis: Analysis) -> List<F64> { analysis.weighted.map(study => study.weight) }
+
+pub fn decisive_names(analysis: Analysis) -> List<Text> {
+  analysis.decisive().map(study => study.name)
+}
+
+pub fn shows_effect(pooled: Fit?) -> Bool {
+  pooled is some(fit) and (fit.interval.low > 0.0 or fit.interval.high < 0.0)
+}
+
 pub fn heterogeneity(analysis: Analysis) -> Heterogeneity {
   analysis.pooled.heterogeneity else panic("there are several studies")
 }
 
 // A generated study of an everyday size.
-pub data Drawn { tenths: i8, error_step: u8 }
+pub data Everyday { tenths: i8, error_step: u8 }
 
-pub fn from_drawn(drawn: [Drawn]) -> List<Study> {
+pub fn from_everyday(drawn: [Everyday]) -> List<Study> {
   in_grams(drawn.map(study => (F64(study.tenths) / 10.0, 0.05 * 1.03.powi(study.error_step))))
 }
 

@@ -1,5 +1,5 @@
 import pooling { Fit, Interval, Options, pool }
-import ./helpers { Drawn, ForEstimates, five_labs, from_drawn, grams, in_grams, spans }
+import ./helpers { Everyday, ForEstimates, five_labs, from_everyday, grams, in_grams, spans }
 
 fn range(pooled: Fit, standard_error: F64) -> Interval {
   pooled.next_study(standard_error) else panic("there are enough studies")
@@ -25,11 +25,11 @@ test "under a fixed effect, only the next study's own error widens the range" {
 }
 
 test "the range always covers the pooled effect's interval" (
-  drawn: List<Drawn>,
+  drawn: List<Everyday>,
   options: ForEstimates,
 ) {
   if drawn.size < 3 { return }
-  pooled = pool(from_drawn(drawn), grams(), options).pooled
+  pooled = pool(from_everyday(drawn), grams(), options).pooled
   next = range(pooled, 0.0)
   expect next.low <= pooled.interval.low and pooled.interval.high <= next.high
 }

@@ -1,5 +1,7 @@
 import pooling { Estimator, Options, Study, pool }
-import ./helpers { Drawn, five_labs, from_drawn, grams, heterogeneity, in_grams, spans }
+import ./helpers {
+  Everyday, five_labs, from_everyday, grams, heterogeneity, in_grams, spans, weights,
+}
 
 fn tau_squared(results: [(F64, F64)], estimator: Estimator) -> F64 {
   heterogeneity(pool(in_grams(results), grams(), Options { estimator })).tau_squared
@@ -24,15 +26,15 @@ test "the default is random effects by restricted maximum likelihood" {
   expect analysis.pooled.estimate.is_near(0.47873017361, 1e-10)
   expect spans(analysis.pooled.interval, -0.012110281189, 0.9695706284)
 
-  weights = [0.22393360943, 0.19001138053, 0.2507982143, 0.12797559982, 0.20728119593]
-  for i, study in analysis.weighted { expect study.weight.is_near(weights[i], 1e-10) }
+  expected = [0.22393360943, 0.19001138053, 0.2507982143, 0.12797559982, 0.20728119593]
+  for i, study in analysis.weighted { expect study.weight.is_near(expected[i], 1e-10) }
 }
 
 test "Hartung and Knapp's interval leaves the weights as they are" {
   options = Options { estimator: each(Estimator.all) }
   plain = pool(five_labs(), grams(), options)
   wide = pool(five_labs(), grams(), Options { ..options, model: :random_hartung_knapp })
-  expect wide.weighted.map(study => study.weight) == plain.weighted.map(study => study.weight)
+  expect weights(wide) == weights(plain)
 }
 
 test "DerSimonian and Laird's estimator" {
@@ -86,9 +88,9 @@ fn expect_most_likely(given: [Study]) {
   }
 }
 
-test "no other variance is more likely than the one that's found" (drawn: List<Drawn>) {
+test "no other variance is more likely than the one that's found" (drawn: List<Everyday>) {
   if drawn.size < 2 { return }
-  expect_most_likely(from_drawn(drawn))
+  expect_most_likely(from_everyday(drawn))
 }
 
 test "a peak just past a dip in the likelihood isn't stepped over" {
@@ -110,9 +112,10 @@ test "Hartung and Knapp's interval" {
   expect pooled.p_value.is_near(0.1428185019, 1e-9)
 }
 
-test "Hartung and Knapp's interval is never narrower than the plain one" (drawn: List<Drawn>) {
+test "Hartung and Knapp's interval is never narrower than the plain one" (drawn: List<Everyday>) {
   if drawn.is_empty() { return }
-  plain = pool(from_drawn(drawn), grams()).pooled.interval
-  wide = pool(from_drawn(drawn), grams(), Options { model: :random_hartung_knapp }).pooled.interval
+  plain = pool(from_everyday(drawn), grams()).pooled.interval
+  wide =
+    pool(from_everyday(drawn), grams(), Options { model: :random_hartung_knapp }).pooled.interval
   expect wide.low <= plain.low and plain.high <= wide.high
 }

@@ -1,9 +1,9 @@
 // Worked examples of Mantel and Haenszel's model.
 import pooling { Added, Analysis, Fit, Model, Options, Sample, Scale, Study, ZeroCounts, pool }
-import ./helpers { bcg_trials, heterogeneity, models_for_estimates, rounded, trial }
-
-const by_counts = Options { model: :mantel_haenszel }
-const with_halves = Options { ..by_counts, zero_counts: :half }
+import ./helpers {
+  bcg_trials, by_counts, decisive_names, heterogeneity, models_for_estimates, rounded,
+  rounded_weights, trial, with_halves,
+}
 
 fn named(name: Str, treated: (Int, Int), control: (Int, Int)) -> Study {
   Study { ..trial(treated, control), name }
@@ -33,12 +33,6 @@ fn ratios(pooled: Fit) -> List<F64> {
   [pooled.estimate, pooled.interval.low, pooled.interval.high].map(value => value.exp().round_to(5))
 }
 
-fn weights(analysis: Analysis) -> List<F64> {
-  analysis.weighted.map(study => study.weight.round_to(5))
-}
-
-fn decisive_names(analysis: Analysis) -> List<Text> { analysis.decisive().map(study => study.name) }
-
 fn reasons(analysis: Analysis) -> List<Text> {
   analysis.excluded.map(study => "{study.name} {study.reason.name}")
 }
@@ -49,7 +43,7 @@ test "the six trials as odds are the same under either correction" {
   expect is_ratio(analysis.pooled, 5.33839, 0.62349) and analysis.pooled.correction_fraction is none
   expect ratios(analysis.pooled) == [5.33839, 1.57288, 18.11869]
   expect analysis.pooled.p_value.round_to(5) == 0.00722
-  expect weights(analysis) == [0.08127, 0.33496, 0.24954, 0.14461, 0.18962]
+  expect rounded_weights(analysis) == [0.08127, 0.33496, 0.24954, 0.14461, 0.18962]
   expect decisive_names(analysis) == ["E"]
   expect analysis.weighted[4].without is some(rest) and ratios(rest) == [3.31381, 0.91954, 11.94217]
 }
@@ -73,12 +67,12 @@ test "the plain fixed effect still pools the corrected estimates" {
 
 test "the six trials as risks" {
   analysis = pool(six_trials(), :log_risk_ratio, by_counts)
-  expect is_ratio(analysis.pooled, 5.28571, 0.62031) and weights(analysis)[0] == 0.08108
+  expect is_ratio(analysis.pooled, 5.28571, 0.62031) and rounded_weights(analysis)[0] == 0.08108
 }
 
 test "the six trials as a risk difference" {
   analysis = pool(six_trials(), :risk_difference, by_counts)
-  expect analysis.weighted.size == 6 and weights(analysis)[5] == 0.07692
+  expect analysis.weighted.size == 6 and rounded_weights(analysis)[5] == 0.07692
   expect analysis.pooled.estimate.round_to(7) == 0.0115385
   expect analysis.pooled.standard_error.round_to(7) == 0.003673
   expect decisive_names(analysis).is_empty()
@@ -136,7 +130,8 @@ test "a result without a study settles for itself whether it's corrected" {
 
 test "with zeros, the pooled ratio can lie past every study's own" {
   analysis = pool(three_trials()[..2], :log_odds_ratio, by_counts)
-  expect is_ratio(analysis.pooled, 0.08317, 1.43733) and weights(analysis) == [0.44557, 0.55443]
+  expect is_ratio(analysis.pooled, 0.08317, 1.43733)
+    and rounded_weights(analysis) == [0.44557, 0.55443]
   expect analysis.weighted.map(study => study.effect.value.exp().round_to(5)) == [0.15579, 0.08864]
   expect is_ratio(pool(three_trials()[..2], :log_odds_ratio, with_halves).pooled, 0.08317, 1.43733)
 }
@@ -254,7 +249,7 @@ fn cured_and_mixed() -> List<Study> {
 
 test "a trial in which everybody was cured counts toward a risk ratio" {
   analysis = pool(cured_and_mixed(), :log_risk_ratio, by_counts)
-  expect weights(analysis) == [0.98621, 0.01379] and decisive_names(analysis) == ["mixed"]
+  expect rounded_weights(analysis) == [0.98621, 0.01379] and decisive_names(analysis) == ["mixed"]
   expect ratios(analysis.pooled) == [0.99214, 0.9858, 0.99852]
   expect analysis.pooled.correction_fraction is none and analysis.pooled.adjusted_group_count == 2
 
@@ -280,7 +275,7 @@ test "trials in which everybody was cured give a risk ratio of 1" {
 
   both = pool([first, trial((20, 20), (20, 20))], :log_risk_ratio, by_counts)
   expect is_ratio(both.pooled, 1.0, 0.04177) and both.pooled.correction_fraction == 0.5
-  expect weights(both) == [0.42857, 0.57143]
+  expect rounded_weights(both) == [0.42857, 0.57143]
   expect both.pooled.adjusted_group_count == 4 and not both.pooled.fell_back_on_halves
 }
 
@@ -301,7 +296,7 @@ test "the whole, a result without a study and a subgroup each record their own a
   ]
 
   analysis = pool(given, :log_risk_ratio, Options { ..by_counts, cap: each(1.0, 0.3) })
-  expect weights(analysis) == [0.69802, 0.01045, 0.01945, 0.27208]
+  expect rounded_weights(analysis) == [0.69802, 0.01045, 0.01945, 0.27208]
   expect is_ratio(analysis.pooled, 0.81484, 0.09147) and decisive_names(analysis) == ["C", "D"]
   expect analysis.pooled.correction_fraction is none and analysis.pooled.adjusted_group_count == 2
 

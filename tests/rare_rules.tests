@@ -1,31 +1,23 @@
 // What has to hold of Mantel and Haenszel's model for any counts, whatever the formulas are.
-import pooling { Analysis, Effect, Fit, Options, Scale, Study, pool }
+import pooling { Effect, Fit, Options, Scale, Study, pool }
 import random
-import ./helpers { trial }
-
-const by_counts = Options { model: :mantel_haenszel }
-const with_halves = Options { ..by_counts, zero_counts: :half }
+import ./helpers {
+  by_counts, dealt, each_count_scale, each_ratio, from_cells, trial, weights, with_halves,
+}
 
 // A count is from 0 to 4e18, so that a group's two counts still fit in an Int.
 type Digit = Int where 0 <= it <= 4
 type Places = Int where 0 <= it <= 18
 data Count { digit: Digit, places: Places }
-data Drawn { a: Count, b: Count, c: Count, d: Count }
+data WildTable { a: Count, b: Count, c: Count, d: Count }
 
 fn Count.value(self) -> Int { @digit * 10.pow(@places) }
 
-fn from_cells(a: Int, b: Int, c: Int, d: Int) -> Study { trial((a, a + b), (c, c + d)) }
+fn WildTable.study(self) -> Study { from_cells(@a.value(), @b.value(), @c.value(), @d.value()) }
 
-fn Drawn.study(self) -> Study { from_cells(@a.value(), @b.value(), @c.value(), @d.value()) }
-
-// Deals the studies into two subgroups.
-fn from_drawn(drawn: [Drawn]) -> List<Study> {
-  List.filled_by(drawn.size, i => drawn[i].study().in_subgroup("{i % 2}"))
+fn in_two_subgroups(tables: [WildTable]) -> List<Study> {
+  dealt(tables.map(table => table.study()), 2)
 }
-
-fn each_scale() -> Scale { each(:log_odds_ratio, :log_risk_ratio, :risk_difference) }
-
-fn each_ratio() -> Scale { each(:log_odds_ratio, :log_risk_ratio) }
 
 fn each_corner() -> Study {
   most = Int.max_value()
@@ -64,16 +56,18 @@ fn expect_sound(given: [Study], scale: Scale, options: Options) {
   expect got.p_value.is_near(between.p_value, 1e-10 * between.p_value + 1e-320)
 }
 
-test "counts of any size give a sound result" (drawn: List<Drawn>) {
-  expect_sound(from_drawn(drawn.first_items(12)), each_scale(), each(by_counts, with_halves))
+test "counts of any size give a sound result" (drawn: List<WildTable>) {
+  expect_sound(
+    in_two_subgroups(drawn.first_items(12)),
+    each_count_scale(),
+    each(by_counts, with_halves),
+  )
 }
 
 test "the smallest and largest counts give a sound result, in any pair" {
   given = [each_corner().in_subgroup("first"), each_corner().in_subgroup("second")]
-  expect_sound(given, each_scale(), by_counts)
+  expect_sound(given, each_count_scale(), by_counts)
 }
-
-fn weights(analysis: Analysis) -> List<F64> { analysis.weighted.map(study => study.weight) }
 
 fn expect_same_unless_corrected(first: Fit, second: Fit) {
   expect first.correction_fraction == second.correction_fraction
@@ -82,8 +76,8 @@ fn expect_same_unless_corrected(first: Fit, second: Fit) {
   }
 }
 
-test "a ratio that isn't corrected is the same under both corrections" (drawn: List<Drawn>) {
-  given = from_drawn(drawn.first_items(12))
+test "a ratio that isn't corrected is the same under both corrections" (drawn: List<WildTable>) {
+  given = in_two_subgroups(drawn.first_items(12))
   scale = each_ratio()
   first = pool(given, scale, by_counts) catch _ { return }
   second = pool(given, scale, with_halves)
@@ -111,12 +105,12 @@ fn expect_own_result(study: Study, scale: Scale, options: Options) {
   expect weights(analysis) == [1.0]
 }
 
-test "a lone study's result is its own" (drawn: Drawn) {
-  expect_own_result(drawn.study(), each_scale(), each(by_counts, with_halves))
+test "a lone study's result is its own" (drawn: WildTable) {
+  expect_own_result(drawn.study(), each_count_scale(), each(by_counts, with_halves))
 }
 
 test "a lone study's result is its own, for the smallest and largest counts" {
-  expect_own_result(each_corner(), each_scale(), each(by_counts, with_halves))
+  expect_own_result(each_corner(), each_count_scale(), each(by_counts, with_halves))
 }
 
 test "a risk ratio that's within rounding of 1 keeps its effect" {
@@ -127,11 +121,11 @@ test "a risk ratio that's within rounding of 1 keeps its effect" {
 }
 
 // Trials whose counts all point above 1.
-fn without_control_events(drawn: [Drawn]) -> List<Study> {
+fn without_control_events(drawn: [WildTable]) -> List<Study> {
   drawn.map(study => from_cells(study.a.digit + 1, study.b.value(), 0, study.d.value() + 1))
 }
 
-test "a result that falls back has just what choosing halves gives" (drawn: List<Drawn>) {
+test "a result that falls back has just what choosing halves gives" (drawn: List<WildTable>) {
   given = without_control_events(drawn.first_items(12))
   scale = each_ratio()
   analysis = pool(given, scale, by_counts) catch _ { return }
@@ -144,7 +138,7 @@ test "a result that falls back has just what choosing halves gives" (drawn: List
   expect weights(analysis) == weights(chosen)
 }
 
-test "the default correction never turns studies that agree around" (drawn: List<Drawn>) {
+test "the default correction never turns studies that agree around" (drawn: List<WildTable>) {
   given = without_control_events(drawn)
   if given.is_empty() { return }
   pooled = pool(given, each_ratio(), by_counts).pooled
@@ -237,7 +231,7 @@ test "with rare events and no true effect, a risk difference seldom shows one" {
 // true rates are about 4%.
 test "with few events or few non-events in unequal groups, an effect is seldom shown by chance" {
   set_time_limit(120s)
-  (risk, scale) = (each(0.05, 0.95), each_scale())
+  (risk, scale) = (each(0.05, 0.95), each_count_scale())
   var rng = random.new(1), alarms = 0
   for _ in 0..500 {
     given = List.filled_by(20, _ => trial(arm(edit rng, risk, 20), arm(edit rng, risk, 200)))

@@ -1,11 +1,11 @@
 // Checks Mantel and Haenszel's model against its formulas, written out apart from the package's.
 import pooling { Added, Effect, Fit, Options, Scale, Study, ZeroCounts, pool }
-import ./helpers { trial }
+import ./helpers { dealt, each_count_scale, from_cells, shows_effect, trial }
 
 // Small counts, so that zeros and counts that all point one way are common.
 type Count = Int where 0 <= it <= 3
-data Drawn { a: Count, b: Count, c: Count, d: Count, extra_treated: u8?, extra_controls: u8? }
-type Several = List<Drawn> where 1 <= it.size <= 8
+data SparseTable { a: Count, b: Count, c: Count, d: Count, extra_treated: u8?, extra_controls: u8? }
+type Several = List<SparseTable> where 1 <= it.size <= 8
 
 // A study's counts as they were drawn, and what the plain fixed effect makes of them.
 data Row {
@@ -131,10 +131,6 @@ fn as_estimate(name: Str, pooled: Fit) -> Study {
   Study.estimate(name, :fisher_z, pooled.estimate, pooled.standard_error).in_subgroup(name)
 }
 
-fn shows_effect(pooled: Fit?) -> Bool {
-  pooled is some(fit) and (fit.interval.low > 0.0 or fit.interval.high < 0.0)
-}
-
 // The plain fixed effect refuses a risk ratio where everybody had the event, so it's given that
 // trial's own effect, which tests/counts.tests checks. If zero counts are excluded, it's given
 // another trial with a zero.
@@ -156,11 +152,7 @@ fn own_effect(study: Study, scale: Scale, options: Options) -> Effect {
 
 // Deals the tables into three subgroups, pools them and checks all of the result.
 fn expect_textbook(tables: [(Int, Int, Int, Int)], scale: Scale, chosen: Options) {
-  given = List.filled_by(tables.size, i => {
-    (a, b, c, d) = tables[i]
-    trial((a, a + b), (c, c + d)).in_subgroup("{i % 3}")
-  })
-
+  given = dealt(tables.map(((a, b, c, d)) => from_cells(a, b, c, d)), 3)
   options = Options { ..chosen, model: :mantel_haenszel }
   fixed = Options { ..chosen, model: :fixed }
   plain = pool(given.map(study => stand_in(study, scale, options)), scale, fixed) catch failure {
@@ -226,8 +218,6 @@ fn expect_comparisons(analysis: pooling.Analysis, fixed: Options) {
   expect agrees(got.interval.low, wanted.interval.low)
 }
 
-fn each_scale() -> Scale { each(:log_odds_ratio, :log_risk_ratio, :risk_difference) }
-
 test "any counts agree with the textbook" (drawn: Several, options: Options) {
   tables = drawn.map(study => {
     more_b = Int(study.extra_treated else 0)
@@ -235,7 +225,7 @@ test "any counts agree with the textbook" (drawn: Several, options: Options) {
     (Int(study.a), study.b + more_b, Int(study.c), study.d + more_d)
   })
 
-  expect_textbook(tables, each_scale(), options)
+  expect_textbook(tables, each_count_scale(), options)
 }
 
 // The third and fourth have one correction on record for the estimate, and another for its error.
@@ -252,11 +242,11 @@ const with_zeros: List<(Int, Int, Int, Int)> = [
 
 test "wherever two studies' zeros are, they agree with the textbook" {
   options = Options { zero_counts: each(:proportional, :half) }
-  expect_textbook([each(with_zeros), each(with_zeros)], each_scale(), options)
+  expect_textbook([each(with_zeros), each(with_zeros)], each_count_scale(), options)
 }
 
 test "forty studies agree with the textbook, with one control event or none" {
   last = (2, 98, each(0, 1), 50)
   tables = List.filled_by(39, i => (i % 4, 100 + 7 * i, 0, 400 - 9 * i)) + [last]
-  expect_textbook(tables, each_scale(), Options { confidence: 0.9 })
+  expect_textbook(tables, each_count_scale(), Options { confidence: 0.9 })
 }

@@ -1,14 +1,11 @@
 import pooling { Options, Study, pool }
 import ./helpers {
-  Drawn, ForEstimates, five_labs, from_drawn, grams, heterogeneity, in_grams, spans,
-}
-
-fn labeled(given: [Study], names: [Str]) -> List<Study> {
-  List.filled_by(given.size, i => given[i].in_subgroup(names[i % names.size]))
+  Everyday, ForEstimates, dealt_into, five_labs, from_everyday, grams, heterogeneity, in_grams,
+  spans,
 }
 
 test "two subgroups are pooled apart, and compared" {
-  analysis = pool(labeled(five_labs(), ["west", "west", "west", "east", "east"]), grams())
+  analysis = pool(dealt_into(five_labs(), ["west", "west", "west", "east", "east"]), grams())
   [west, east] = analysis.subgroups else panic("there are two subgroups")
   expect west.name == "west" and west.pooled == pool(five_labs()[..3], grams()).pooled
   expect east.name == "east" and east.pooled == pool(five_labs()[3..], grams()).pooled
@@ -24,7 +21,7 @@ test "two subgroups are pooled apart, and compared" {
 }
 
 test "a difference has the analysis's confidence, and is normal under a fixed effect" {
-  given = labeled(in_grams([(1.0, 0.6), (3.0, 0.8)]), ["a", "b"])
+  given = dealt_into(in_grams([(1.0, 0.6), (3.0, 0.8)]), ["a", "b"])
   (confidence, low, high) = each((0.99, -0.575829304, 4.575829304), (0.5, 1.32551025, 2.67448975))
   analysis = pool(given, grams(), Options { confidence, model: :fixed })
   difference = analysis.difference("b", "a") else panic("both are subgroups")
@@ -34,7 +31,7 @@ test "a difference has the analysis's confidence, and is normal under a fixed ef
 }
 
 test "subgroups are named letter for letter, and listed in order of appearance" {
-  analysis = pool(labeled(five_labs(), ["ab", "a", "A", "a", "a "]), grams())
+  analysis = pool(dealt_into(five_labs(), ["ab", "a", "A", "a", "a "]), grams())
   expect analysis.subgroups.map(group => (group.name, Int(group.pooled.study_count)))
     == [("ab", 1), ("a", 2), ("A", 1), ("a ", 1)]
   expect analysis.difference("A", "ab") is some(found) and found.estimate.is_near(0.25, 1e-12)
@@ -43,10 +40,10 @@ test "subgroups are named letter for letter, and listed in order of appearance" 
 }
 
 type Region = north | south | east
-data Placed { result: Drawn, region: Region?, is_stray: Bool }
+data Placed { result: Everyday, region: Region?, is_stray: Bool }
 
 test "a subgroup is the same as its studies alone" (drawn: List<Placed>, options: ForEstimates) {
-  var given = from_drawn(drawn.map(study => study.result))
+  var given = from_everyday(drawn.map(study => study.result))
   for position, study in drawn {
     if study.is_stray {
       given[position] = Study.estimate("stray", :fisher_z, 1.0, 1.0)
@@ -82,7 +79,7 @@ test "unlabeled and excluded studies are in no subgroup" {
 }
 
 test "an excluded study doesn't shift the labels of those after it" {
-  given = labeled(in_grams([(9.0, 0.0), (1.0, 1.0), (2.0, 1.0)]), ["a", "b", "c"])
+  given = dealt_into(in_grams([(9.0, 0.0), (1.0, 1.0), (2.0, 1.0)]), ["a", "b", "c"])
   analysis = pool(given, grams())
   expect analysis.weighted.map(study => study.subgroup else "") == ["b", "c"]
   expect analysis.subgroups.map(group => (group.name, group.pooled.estimate))
@@ -94,9 +91,10 @@ test "without labels there's nothing to compare" {
   expect analysis.subgroups.is_empty() and analysis.between_subgroups is none
 }
 
-test "under a fixed effect, Q splits into within and between subgroups" (drawn: List<Drawn>) {
+test "under a fixed effect, Q splits into within and between subgroups" (drawn: List<Everyday>) {
   if drawn.size < 2 { return }
-  analysis = pool(labeled(from_drawn(drawn), ["a", "b", "c"]), grams(), Options { model: :fixed })
+  analysis =
+    pool(dealt_into(from_everyday(drawn), ["a", "b", "c"]), grams(), Options { model: :fixed })
   inside = analysis.subgroups.sum(group => group.pooled.heterogeneity?.q_test.q else 0.0)
   between = analysis.between_subgroups else panic("there are at least two subgroups")
   total = heterogeneity(analysis).q_test.q

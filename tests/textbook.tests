@@ -2,14 +2,14 @@
 // here calls the package's arithmetic, and the distributions use other series than the package
 // does.
 import math { pi }
-import pooling { Analysis, Effect, Estimator, Fit, Interval, Model, Options, QTest, Study, pool }
+import pooling { Analysis, Effect, Estimator, Fit, Interval, Options, QTest, Study, pool }
 import ./helpers {
-  Drawn, ForEstimates, five_labs, from_drawn, grams, in_grams, models_for_estimates,
+  Everyday, ForEstimates, dealt, five_labs, from_everyday, grams, in_grams, models_for_estimates,
 }
 
 type Percent = Int where 1 <= it <= 99
 type Places = Int where 2 <= it <= 300
-type Several = List<Drawn> where 1 <= it.size <= 12
+type Several = List<Everyday> where 1 <= it.size <= 12
 
 fn agrees(got: F64, expected: F64) -> Bool { got.is_near(expected, 1e-9 * (1.0 + expected.abs())) }
 
@@ -214,7 +214,7 @@ fn expect_comparisons(analysis: Analysis, options: Options) {
 
 // Deals the studies into three subgroups, pools them and checks all of the result.
 fn expect_textbook(studies: [Study], options: Options) {
-  given = List.filled_by(studies.size, i => studies[i].in_subgroup("{i % 3}"))
+  given = dealt(studies, 3)
   effects = given.map(study => {
     :estimate(estimate) = study.evidence else panic("these studies are estimates")
     Effect { value: estimate.value, standard_error: estimate.standard_error }
@@ -257,7 +257,11 @@ test "any studies agree with the textbook" (
   cap_percent: Percent,
 ) {
   cap = each(1.0, options.cap, F64(cap_percent) / 100.0)
-  expect_textbook(from_drawn(drawn), Options { ..options, confidence: F64(percent) / 100.0, cap })
+  expect_textbook(from_everyday(drawn), Options {
+    ..options,
+    confidence: F64(percent) / 100.0,
+    cap,
+  })
 }
 
 // Every estimate is 0, so that even the narrowest interval keeps its digits.
@@ -277,13 +281,16 @@ test "an interval covers its confidence, however small" (percent: Percent, place
 
 // Generated lists are short, so they would miss a slip that needs many studies.
 test "a hundred studies agree with the textbook" {
-  drawn =
-    List.filled_by(100, i => Drawn { tenths: i8(i * 7 % 23 - 8), error_step: u8(i * 13 % 90 + 50) })
+  drawn = List.filled_by(100, i => Everyday {
+    tenths: i8(i * 7 % 23 - 8),
+    error_step: u8(i * 13 % 90 + 50),
+  })
+
   options = Options {
     model: :random_hartung_knapp,
     estimator: each(Estimator.all),
     cap: each(1.0, 0.013),
   }
 
-  expect_textbook(from_drawn(drawn), options)
+  expect_textbook(from_everyday(drawn), options)
 }
