@@ -1,10 +1,10 @@
 // Worked examples of the cap on one study's share of the weight.
-import pooling { Analysis, Cap, Fit, Interval, Options, Study, pool }
+import pooling { Analysis, Cap, Fit, Options, Study, pool }
 import sim
 import tasks
 import ./helpers {
   bcg_trials, decisive_names, grams, heterogeneity, in_grams, models_for_estimates, rounded,
-  rounded_weights,
+  rounded_ends, rounded_weights,
 }
 
 fn six_labs() -> List<Study> {
@@ -24,10 +24,8 @@ fn under_cap(given: [Study], cap: Cap) -> Analysis {
 
 // Returns how many studies were capped, the effect and its standard error.
 fn outcome(pooled: Fit) -> (Int, F64, F64) {
-  (pooled.capped_count, pooled.estimate.round_to(5), pooled.standard_error.round_to(5))
+  (pooled.capped_count, rounded(pooled.estimate), rounded(pooled.standard_error))
 }
-
-fn ends(interval: Interval) -> (F64, F64) { (interval.low.round_to(5), interval.high.round_to(5)) }
 
 fn without(analysis: Analysis, index: Size) -> Fit {
   analysis.weighted[index].without else panic("there are other studies")
@@ -36,9 +34,9 @@ fn without(analysis: Analysis, index: Size) -> Fit {
 test "by default, one lab can have most of the weight" {
   analysis = pool(six_labs(), grams(), Options { model: :fixed })
   expect rounded_weights(analysis)[0] == 0.84986
-  expect analysis.pooled.capped_count == 0 and analysis.pooled.estimate.round_to(5) == 0.0611
+  expect analysis.pooled.capped_count == 0 and rounded(analysis.pooled.estimate) == 0.0611
   expect decisive_names(analysis) == ["B"]
-  expect heterogeneity(analysis).q_test.q.round_to(5) == 29.78369
+  expect rounded(heterogeneity(analysis).q_test.q) == 29.78369
 }
 
 test "a capped lab's excess goes to the others in proportion" {
@@ -46,17 +44,17 @@ test "a capped lab's excess goes to the others in proportion" {
   expect rounded_weights(analysis) == [0.7, 0.18868, 0.04717, 0.03019, 0.01698, 0.01698]
   expect outcome(analysis.pooled) == (1, 0.10211, 0.01999)
   expect analysis.decisive().is_empty()
-  expect heterogeneity(analysis).q_test.q.round_to(5) == 29.78369
+  expect rounded(heterogeneity(analysis).q_test.q) == 29.78369
 
   rest = without(analysis, 0)
-  expect rest.capped_count == 0 and rest.estimate.round_to(5) == 0.29371
+  expect rest.capped_count == 0 and rounded(rest.estimate) == 0.29371
 }
 
 test "one lab's excess can take another above the cap" {
   analysis = under_cap(six_labs(), 0.3)
   expect rounded_weights(analysis) == [0.3, 0.3, 0.16949, 0.10847, 0.06102, 0.06102]
   expect outcome(analysis.pooled) == (2, 0.20922, 0.03656)
-  expect ends(analysis.pooled.interval) == (0.13757, 0.28087)
+  expect rounded_ends(analysis.pooled.interval) == (0.13757, 0.28087)
   expect outcome(without(analysis, 0)) == (1, 0.28814, 0.05757)
   expect rounded_weights(under_cap(six_labs()[1..], 0.3))[0] == 0.3
 }
@@ -64,37 +62,37 @@ test "one lab's excess can take another above the cap" {
 test "random effects can bring every lab under the cap" {
   analysis = pool(six_labs(), grams(), Options { cap: 0.3 })
   expect Fit { ..analysis.pooled, options: Options {} } == pool(six_labs(), grams()).pooled
-  expect rounded_weights(analysis)[0] == 0.28237 and analysis.pooled.estimate.round_to(5) == 0.21213
+  expect rounded_weights(analysis)[0] == 0.28237 and rounded(analysis.pooled.estimate) == 0.21213
 }
 
 test "under random effects, a cap leaves the variance between studies alone" {
   analysis = pool(six_labs(), grams(), Options { cap: 0.25 })
   expect outcome(analysis.pooled) == (2, 0.22075, 0.0734)
     and rounded_weights(analysis)[2] == 0.17071
-  expect heterogeneity(analysis).tau_squared.round_to(5) == 0.01858
-  expect analysis.pooled.next_study() is some(range) and ends(range) == (-0.20911, 0.65062)
+  expect rounded(heterogeneity(analysis).tau_squared) == 0.01858
+  expect analysis.pooled.next_study() is some(range) and rounded_ends(range) == (-0.20911, 0.65062)
 }
 
 test "Hartung and Knapp's factor comes from before the cap" {
   given = six_labs() + [Study.estimate("G", grams(), 1.2, 0.3)]
   pooled = pool(given, grams(), Options { model: :random_hartung_knapp, cap: 0.19 }).pooled
   expect outcome(pooled) == (2, 0.30234, 0.11618)
-  expect ends(pooled.interval) == (0.01807, 0.58662) and pooled.p_value.round_to(5) == 0.04053
+  expect rounded_ends(pooled.interval) == (0.01807, 0.58662) and rounded(pooled.p_value) == 0.04053
   expect outcome(pool(given, grams(), Options { cap: 0.19 }).pooled) == (2, 0.30234, 0.09903)
 }
 
 test "each subgroup is capped from its own studies, and compared by that result" {
   analysis = under_cap(six_labs(), 0.5)
-  expect analysis.pooled.capped_count == 1 and analysis.pooled.estimate.round_to(5) == 0.15686
+  expect analysis.pooled.capped_count == 1 and rounded(analysis.pooled.estimate) == 0.15686
   expect analysis.subgroups.map(group => outcome(group.pooled))
     == [(1, 0.11515, 0.05241), (1, 0.341, 0.06708)]
 
   between = analysis.between_subgroups else panic("there are two subgroups")
-  expect between.q.round_to(5) == 7.03866 and between.p_value.round_to(5) == 0.00798
+  expect rounded(between.q) == 7.03866 and rounded(between.p_value) == 0.00798
 
   difference = analysis.difference("north", "south") else panic("both are subgroups")
-  expect difference.estimate.round_to(5) == -0.22585
-  expect difference.standard_error.round_to(5) == 0.08513
+  expect rounded(difference.estimate) == -0.22585
+  expect rounded(difference.standard_error) == 0.08513
 }
 
 test "a study that's exactly at the cap isn't capped" {
@@ -113,7 +111,7 @@ test "a study at the cap isn't capped in any unit, whichever way its weight roun
 test "Mantel and Haenszel's model takes no notice of the cap" {
   plain = pool(bcg_trials(), :log_odds_ratio, Options { model: :mantel_haenszel })
   analysis = pool(bcg_trials(), :log_odds_ratio, Options { model: :mantel_haenszel, cap: 0.2 })
-  expect analysis.pooled.capped_count == 0 and analysis.pooled.estimate.exp().round_to(5) == 0.62287
+  expect analysis.pooled.capped_count == 0 and rounded(analysis.pooled.estimate.exp()) == 0.62287
   expect rounded_weights(analysis) == rounded_weights(plain)
     and rounded_weights(analysis).any(weight => weight > 0.2)
 }

@@ -1,6 +1,6 @@
 // How subgroups are compared under random effects, where a small one shows little of its variance.
-import pooling { Analysis, Difference, Interval, Options, QTest, Study, pool }
-import ./helpers { grams, in_grams, models_for_estimates, rounded }
+import pooling { Analysis, Difference, Options, QTest, Study, pool }
+import ./helpers { grams, in_grams, models_for_estimates, rounded, rounded_ends }
 
 // Makes a study of each value, with a standard error of 0.1.
 fn subgroup(name: Str, values: [F64]) -> List<Study> {
@@ -12,12 +12,6 @@ fn one_and_five() -> List<Study> {
 }
 
 fn east() -> List<Study> { subgroup("east", [0.4, 0.5, 0.6]) }
-
-fn rounds_to(got: F64, expected: F64) -> Bool { got.is_near(expected, 5e-6) }
-
-fn runs(interval: Interval, low: F64, high: F64) -> Bool {
-  rounds_to(interval.low, low) and rounds_to(interval.high, high)
-}
 
 fn between(analysis: Analysis) -> QTest {
   analysis.between_subgroups else panic("the subgroups can be compared")
@@ -36,7 +30,7 @@ test "the common variance weights each subgroup by its studies less one" {
   )
 
   within = pool(given, grams()).within_subgroups else panic("there's a study to spare")
-  expect within.spare_count == spare_count and rounds_to(within.common_variance, common_variance)
+  expect within.spare_count == spare_count and rounded(within.common_variance) == common_variance
 }
 
 test "there's no common variance under a fixed effect, or with no study to spare" {
@@ -48,16 +42,17 @@ test "there's no common variance under a fixed effect, or with no study to spare
 test "a subgroup of one is compared as if it varied like the rest" {
   analysis = pool(one_and_five(), grams())
   [north, south] = analysis.subgroups else panic("there are two subgroups")
-  expect rounds_to(north.pooled.standard_error, 0.1)
-  expect rounds_to(south.pooled.estimate, 0.1) and rounds_to(south.pooled.standard_error, 0.13038)
-  expect south.pooled.heterogeneity is some(own) and rounds_to(own.tau_squared, 0.075)
+  expect rounded(north.pooled.standard_error) == 0.1
+  expect rounded(south.pooled.estimate) == 0.1 and rounded(south.pooled.standard_error) == 0.13038
+  expect south.pooled.heterogeneity is some(own) and rounded(own.tau_squared) == 0.075
 
   QTest { q, degrees_of_freedom, p_value } = between(analysis)
-  expect rounds_to(q, 4.80392) and degrees_of_freedom == 1 and rounds_to(p_value, 0.09351)
+  expect rounded(q) == 4.80392 and degrees_of_freedom == 1 and rounded(p_value) == 0.09351
 
   difference = less_south(analysis, "north")
-  expect rounds_to(difference.estimate, 0.7) and rounds_to(difference.standard_error, 0.31937)
-  expect runs(difference.interval, -0.18673, 1.58673) and rounds_to(difference.p_value, 0.09351)
+  expect rounded(difference.estimate) == 0.7 and rounded(difference.standard_error) == 0.31937
+  expect rounded_ends(difference.interval) == (-0.18673, 1.58673)
+    and rounded(difference.p_value) == 0.09351
 }
 
 test "an unlabeled study and an excluded one change no comparison" {
@@ -75,22 +70,22 @@ test "an unlabeled study and an excluded one change no comparison" {
 
 test "a fixed effect compares the reported standard errors" {
   analysis = pool(one_and_five(), grams(), Options { model: :fixed })
-  expect rounds_to(between(analysis).q, 40.83333)
+  expect rounded(between(analysis).q) == 40.83333
   expect between(analysis).p_value.is_near(1.658e-10, 5e-14)
-  expect runs(less_south(analysis, "north").interval, 0.4853, 0.9147)
+  expect rounded_ends(less_south(analysis, "north").interval) == (0.4853, 0.9147)
 }
 
 test "a third subgroup has a say in the difference of the other two" {
   analysis = pool(one_and_five() + east(), grams())
   QTest { q, degrees_of_freedom, p_value } = between(analysis)
-  expect rounds_to(q, 8.17578) and degrees_of_freedom == 2 and rounds_to(p_value, 0.07583)
+  expect rounded(q) == 8.17578 and degrees_of_freedom == 2 and rounded(p_value) == 0.07583
 
   from_north = less_south(analysis, "north")
-  expect rounds_to(from_north.standard_error, 0.27749) and rounds_to(from_north.p_value, 0.04513)
+  expect rounded(from_north.standard_error) == 0.27749 and rounded(from_north.p_value) == 0.04513
 
   from_east = less_south(analysis, "east")
-  expect rounds_to(from_east.estimate, 0.4) and rounds_to(from_east.standard_error, 0.19235)
-  expect runs(from_east.interval, -0.07067, 0.87067)
+  expect rounded(from_east.estimate) == 0.4 and rounded(from_east.standard_error) == 0.19235
+  expect rounded_ends(from_east.interval) == (-0.07067, 0.87067)
 }
 
 test "one noisy subgroup can hide a difference between two others" {
@@ -114,11 +109,11 @@ test "one noisy subgroup can hide a difference between two others" {
 
 test "subgroups that don't vary are still compared by F and t" {
   analysis = pool(subgroup("north", [0.5, 0.5]) + subgroup("south", [0.1, 0.1]), grams())
-  expect rounds_to(between(analysis).q, 16.0) and rounds_to(between(analysis).p_value, 0.05719)
+  expect rounded(between(analysis).q) == 16.0 and rounded(between(analysis).p_value) == 0.05719
 
   difference = less_south(analysis, "north")
-  expect rounds_to(difference.estimate, 0.4) and rounds_to(difference.standard_error, 0.1)
-  expect runs(difference.interval, -0.03027, 0.83027)
+  expect rounded(difference.estimate) == 0.4 and rounded(difference.standard_error) == 0.1
+  expect rounded_ends(difference.interval) == (-0.03027, 0.83027)
 }
 
 test "with no study to spare, only a fixed effect compares subgroups" {
@@ -126,7 +121,7 @@ test "with no study to spare, only a fixed effect compares subgroups" {
   analysis = pool(given, grams(), Options { model: each(:random, :random_hartung_knapp) })
   expect analysis.subgroups.map(group => group.name) == ["north", "south"]
   expect analysis.between_subgroups is none and analysis.difference("north", "south") is none
-  expect rounds_to(between(pool(given, grams(), Options { model: :fixed })).q, 24.5)
+  expect rounded(between(pool(given, grams(), Options { model: :fixed })).q) == 24.5
 }
 
 test "Hartung and Knapp's standard errors are widened too" {
@@ -141,11 +136,11 @@ test "Hartung and Knapp's standard errors are widened too" {
   }
 
   analysis = pool(given, grams(), options)
-  expect rounds_to(between(analysis).q, 8.11854) and rounds_to(between(analysis).p_value, 0.04643)
+  expect rounded(between(analysis).q) == 8.11854 and rounded(between(analysis).p_value) == 0.04643
 
   difference = less_south(analysis, "north")
-  expect rounds_to(difference.estimate, 0.57308) and rounds_to(difference.standard_error, 0.20113)
-  expect runs(difference.interval, 0.1443, 1.00185)
+  expect rounded(difference.estimate) == 0.57308 and rounded(difference.standard_error) == 0.20113
+  expect rounded_ends(difference.interval) == (0.1443, 1.00185)
 }
 
 test "pooling the subgroups' results under a fixed effect gives the conventional test" {
@@ -157,5 +152,5 @@ test "pooling the subgroups' results under a fixed effect gives the conventional
   across = pool(results, analysis.scale, Options { model: :fixed })
   conventional = across.pooled.heterogeneity?.q_test else panic("there are two subgroups")
   expect conventional.q.is_near(0.49 / 0.027, 1e-9) and conventional.degrees_of_freedom == 1
-  expect rounds_to(conventional.p_value, 0.00002)
+  expect rounded(conventional.p_value) == 0.00002
 }

@@ -72,13 +72,13 @@ fn three_labs_and(treated: Sample, control: Sample) -> List<Study> {
 test "a lab whose only variation is rounding doesn't take all the weight" {
   analysis = pool(three_labs_and(stuck, stuck), grams(), fixed)
   expect analysis.excluded == [Excluded { position: 3, name: "fourth", reason: :no_variation }]
-  expect analysis.pooled.estimate == 1.0 and analysis.pooled.standard_error.round_to(5) == 0.07506
+  expect analysis.pooled.estimate == 1.0 and rounded(analysis.pooled.standard_error) == 0.07506
 }
 
 test "a lab is weighted if one of its groups really varies" {
   varied = Sample { ..stuck, standard_deviation: 0.3 }
   analysis = pool(three_labs_and(stuck, varied), grams(), fixed)
-  expect analysis.excluded.is_empty() and analysis.pooled.estimate.round_to(5) == 0.72698
+  expect analysis.excluded.is_empty() and rounded(analysis.pooled.estimate) == 0.72698
 }
 
 test "with nothing to pool, the failure has the reasons" {

@@ -32,6 +32,11 @@ pub fn rounded(value: F64) -> F64 { value.round_to(5) }
 
 pub fn rounded_weights(analysis: Analysis) -> List<F64> { weights(analysis).map(rounded) }
 
+pub fn rounded_ends(interval: Interval) -> (F64, F64) {
+  (rounded(interval.low), rounded(interval.high))
+}
+
+// This is for ends that were worked out to more than five places.
 pub fn spans(interval: Interval, low: F64, high: F64) -> Bool {
   interval.low.is_near(low, 1e-8) and interval.high.is_near(high, 1e-8)
 }

@@ -25,12 +25,12 @@ fn three_trials() -> List<Study> {
 }
 
 fn is_ratio(pooled: Fit, ratio: F64, standard_error: F64) -> Bool {
-  pooled.estimate.exp().round_to(5) == ratio and pooled.standard_error.round_to(5) == standard_error
+  rounded(pooled.estimate.exp()) == ratio and rounded(pooled.standard_error) == standard_error
 }
 
 // Returns the ratio, and the ends of its interval.
 fn ratios(pooled: Fit) -> List<F64> {
-  [pooled.estimate, pooled.interval.low, pooled.interval.high].map(value => value.exp().round_to(5))
+  [pooled.estimate, pooled.interval.low, pooled.interval.high].map(value => rounded(value.exp()))
 }
 
 fn reasons(analysis: Analysis) -> List<Text> {
@@ -42,7 +42,7 @@ test "the six trials as odds are the same under either correction" {
   expect reasons(analysis) == ["F no_events"]
   expect is_ratio(analysis.pooled, 5.33839, 0.62349) and analysis.pooled.correction_fraction is none
   expect ratios(analysis.pooled) == [5.33839, 1.57288, 18.11869]
-  expect analysis.pooled.p_value.round_to(5) == 0.00722
+  expect rounded(analysis.pooled.p_value) == 0.00722
   expect rounded_weights(analysis) == [0.08127, 0.33496, 0.24954, 0.14461, 0.18962]
   expect decisive_names(analysis) == ["E"]
   expect analysis.weighted[4].without is some(rest) and ratios(rest) == [3.31381, 0.91954, 11.94217]
@@ -55,9 +55,9 @@ test "each study's own estimate, and their disagreement, still follow the correc
   )
 
   analysis = pool(six_trials(), :log_odds_ratio, options)
-  expect analysis.weighted[0].effect.value.round_to(5) == logarithm
+  expect rounded(analysis.weighted[0].effect.value) == logarithm
   expect analysis.weighted[0].effect.correction?.for_estimate == added
-  expect heterogeneity(analysis).q_test.q.round_to(5) == q
+  expect rounded(heterogeneity(analysis).q_test.q) == q
 }
 
 test "the plain fixed effect still pools the corrected estimates" {
@@ -132,7 +132,7 @@ test "with zeros, the pooled ratio can lie past every study's own" {
   analysis = pool(three_trials()[..2], :log_odds_ratio, by_counts)
   expect is_ratio(analysis.pooled, 0.08317, 1.43733)
     and rounded_weights(analysis) == [0.44557, 0.55443]
-  expect analysis.weighted.map(study => study.effect.value.exp().round_to(5)) == [0.15579, 0.08864]
+  expect analysis.weighted.map(study => rounded(study.effect.value.exp())) == [0.15579, 0.08864]
   expect is_ratio(pool(three_trials()[..2], :log_odds_ratio, with_halves).pooled, 0.08317, 1.43733)
 }
 
@@ -141,7 +141,7 @@ test "a lone study with a zero gets all of its correction" {
   expect analysis.pooled.correction_fraction == 1.0 and is_ratio(analysis.pooled, 1.99801, 0.19161)
 
   own = analysis.weighted[0].effect
-  expect own.value.exp().round_to(5) == 1.99801 and own.standard_error.round_to(5) == 0.19161
+  expect rounded(own.value.exp()) == 1.99801 and rounded(own.standard_error) == 0.19161
 }
 
 test "each subgroup settles its own correction, and they're compared as fixed effects" {
@@ -158,11 +158,11 @@ test "each subgroup settles its own correction, and they're compared as fixed ef
   expect north.pooled.fell_back_on_halves and not south.pooled.fell_back_on_halves
 
   between = analysis.between_subgroups else panic("two subgroups can be compared")
-  expect between.q.round_to(5) == 1.50657 and between.p_value.round_to(5) == 0.21966
+  expect rounded(between.q) == 1.50657 and rounded(between.p_value) == 0.21966
 
   difference = analysis.difference("north", "south") else panic("both are subgroups")
-  expect difference.estimate.round_to(5) == 1.93487
-  expect difference.standard_error.round_to(5) == 1.57637
+  expect rounded(difference.estimate) == 1.93487
+  expect rounded(difference.standard_error) == 1.57637
   expect analysis.within_subgroups is none
 }
 
@@ -181,11 +181,10 @@ test "a trial that says almost nothing doesn't make 5 of 5 look certain" {
   analysis = pool(given, :log_risk_ratio, each(by_counts, with_halves))
   expect is_ratio(analysis.pooled, 1.42653, 0.14382) and analysis.pooled.correction_fraction is none
   expect ratios(analysis.pooled) == [1.42653, 1.07612, 1.89105]
-  expect analysis.pooled.p_value.round_to(5) == 0.01351
-    and analysis.pooled.adjusted_group_count == 1
+  expect rounded(analysis.pooled.p_value) == 0.01351 and analysis.pooled.adjusted_group_count == 1
 
   alone = analysis.weighted[1].without else panic("one study is left")
-  expect alone.standard_error.round_to(5) == 0.12482 and alone.adjusted_group_count == 0
+  expect rounded(alone.standard_error) == 0.12482 and alone.adjusted_group_count == 0
 }
 
 test "a fraction of a correction doesn't make 5 of 5 look certain" {
@@ -202,8 +201,8 @@ test "no event where twenty were expected shows an effect" {
   analysis = pool(ten_trials(0), :log_odds_ratio, by_counts)
   expect is_ratio(analysis.pooled, 0.02443, 1.41636) and analysis.pooled.correction_fraction == 0.1
   expect ratios(analysis.pooled) == [0.02443, 0.00152, 0.39219]
-  expect analysis.pooled.p_value.round_to(5) == 0.00877 and analysis.pooled.fell_back_on_halves
-  expect analysis.weighted.all(study => study.effect.value.exp().round_to(5) == 0.04261)
+  expect rounded(analysis.pooled.p_value) == 0.00877 and analysis.pooled.fell_back_on_halves
+  expect analysis.weighted.all(study => rounded(study.effect.value.exp()) == 0.04261)
   expect is_ratio(pool(ten_trials(0), :log_risk_ratio, by_counts).pooled, 0.02492, 1.41559)
 
   chosen = pool(ten_trials(0), :log_odds_ratio, with_halves).pooled
@@ -254,7 +253,7 @@ test "a trial in which everybody was cured counts toward a risk ratio" {
   expect analysis.pooled.correction_fraction is none and analysis.pooled.adjusted_group_count == 2
 
   own = analysis.weighted[0].effect
-  expect own.value == 0.0 and own.standard_error.round_to(5) == 0.001 and own.correction is not none
+  expect own.value == 0.0 and rounded(own.standard_error) == 0.001 and own.correction is not none
 
   options = Options { ..by_counts, zero_counts: :exclude }
   expect reasons(pool(cured_and_mixed(), :log_risk_ratio, options)) == ["cured zero_count"]
