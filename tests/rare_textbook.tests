@@ -1,13 +1,24 @@
 // Checks Mantel and Haenszel's model against its formulas, written out apart from the package's.
-import pooling { Added, Effect, Fit, Options, Scale, Study, ZeroCounts, pool }
-import ./helpers { dealt, each_count_scale, from_cells, shows_effect, trial }
+//
+// This file works out the exclusions, estimates, variances, weights and recorded adjustments. It
+// takes two things from the package, which other files check:
+// - Each trial's own effect and correction, which counts.tests checks.
+// - What the plain fixed effect makes of estimates, which textbook.tests checks. Disagreement,
+//   intervals, p-values and comparisons of subgroups have to match that.
+import pooling {
+  Added, Analysis, Effect, Excluded, Exclusion, Fit, Options, Scale, Study, ZeroCounts, pool,
+}
+import ./helpers { dealt, each_count_scale, from_cells, shows_effect }
 
 // Small counts, so that zeros and counts that all point one way are common.
 type Count = Int where 0 <= it <= 3
 data SparseTable { a: Count, b: Count, c: Count, d: Count, extra_treated: u8?, extra_controls: u8? }
 type Several = List<SparseTable> where 1 <= it.size <= 8
 
-// A study's counts as they were drawn, and what the plain fixed effect makes of them.
+// The events and non-events of the treated group, and then of the controls: a, b, c and d.
+type Cells = (Int, Int, Int, Int)
+
+// A study's counts as they were drawn, and the effect that it has alone.
 data Row {
   a: F64,
   b: F64,
@@ -29,6 +40,28 @@ data Expected {
 }
 
 fn agrees(got: F64, expected: F64) -> Bool { got.is_near(expected, 1e-10 * (1.0 + expected.abs())) }
+
+fn exclusion(cells: Cells, scale: Scale, policy: ZeroCounts) -> Exclusion? {
+  (a, b, c, d) = cells
+  if a + b == 0 or c + d == 0 { return :too_few_subjects }
+  if a + c == 0 and scale is not :risk_difference { return :no_events }
+  if b + d == 0 and scale is :log_odds_ratio { return :only_events }
+  if [a, b, c, d].has(0) and policy is :exclude { :zero_count } else { none }
+}
+
+fn Row.new(cells: Cells, study: Study, scale: Scale, options: Options) -> Row {
+  (a, b, c, d) = cells
+  Row {
+    a: F64(a),
+    b: F64(b),
+    c: F64(c),
+    d: F64(d),
+    is_treated_full: b == 0,
+    is_control_full: d == 0,
+    own: pool([study], scale, options).weighted[0].effect,
+    subgroup: study.subgroup,
+  }
+}
 
 fn Row.plus(self, added: Added?, count: Int) -> Row {
   Added { treated, control } = added else panic("a correction is on record")
@@ -110,16 +143,18 @@ fn textbook(rows: [Row], scale: Scale, policy: ZeroCounts) -> Expected {
   }
 }
 
-// All else has to be what the plain fixed effect gives.
-fn expect_fit(got: Fit, plain: Fit, rows: [Row], scale: Scale) {
-  expected = textbook(rows, scale, plain.options.zero_counts)
+fn expect_fit(got: Fit, rows: [Row], scale: Scale, options: Options) {
+  expected = textbook(rows, scale, options.zero_counts)
   expect agrees(got.estimate, expected.estimate) and got.correction_fraction == expected.fraction
   expect agrees(got.standard_error.powi(2) / expected.variance, 1.0)
   expect got.adjusted_group_count == expected.adjusted_groups
   expect got.fell_back_on_halves == expected.fell_back
-  expect got.study_count == rows.size and got.heterogeneity == plain.heterogeneity
+  expect got.study_count == rows.size
 
-  alone = pool([as_estimate("", got)], :fisher_z, plain.options).pooled
+  estimates = rows.map(row => Study.estimate("", scale, row.own.value, row.own.standard_error))
+  expect got.heterogeneity == pool(estimates, scale, as_fixed(options)).pooled.heterogeneity
+
+  alone = pool([as_estimate("", got)], :fisher_z, as_fixed(options)).pooled
   expect agrees(got.interval.low, alone.interval.low) and agrees(got.p_value, alone.p_value)
   expect agrees(got.interval.high, alone.interval.high) and got.next_study() == got.interval
   expect got.next_study(0.7) is some(next)
@@ -127,85 +162,80 @@ fn expect_fit(got: Fit, plain: Fit, rows: [Row], scale: Scale) {
     and agrees(next.high, wanted.high)
 }
 
+fn as_fixed(options: Options) -> Options { Options { ..options, model: :fixed } }
+
 fn as_estimate(name: Str, pooled: Fit) -> Study {
   Study.estimate(name, :fisher_z, pooled.estimate, pooled.standard_error).in_subgroup(name)
 }
 
-// The plain fixed effect refuses a risk ratio where everybody had the event, so it's given that
-// trial's own effect, which tests/counts.tests checks. If zero counts are excluded, it's given
-// another trial with a zero.
-fn stand_in(study: Study, scale: Scale, options: Options) -> Study {
-  :counts(counts) = study.evidence else panic("it's a trial")
-  is_full = [counts.treated, counts.control].all(arm => arm.total > 0 and arm.events == arm.total)
-  if not (is_full and scale is :log_risk_ratio) { return study }
-  if options.zero_counts is :exclude {
-    return Study { ..study, evidence: trial((1, 1), (1, 2)).evidence }
-  }
-
-  own = own_effect(study, scale, options)
-  Study { ..study, evidence: Study.estimate("", scale, own.value, own.standard_error).evidence }
+fn effect_or_reason(study: Study, scale: Scale, options: Options) -> (Effect?, Exclusion?) {
+  alone = pool([study], scale, options) catch failure { return (none, failure.excluded[0].reason) }
+  (alone.weighted[0].effect, none)
 }
 
-fn own_effect(study: Study, scale: Scale, options: Options) -> Effect {
-  pool([study], scale, options).weighted[0].effect
+// The two models treat a trial alike, except in a risk ratio where everybody had the event.
+fn expect_same_admission(cells: Cells, scale: Scale, options: Options) {
+  (a, b, c, d) = cells
+  study = from_cells(a, b, c, d)
+  under_fixed = effect_or_reason(study, scale, as_fixed(options))
+  if scale is :log_risk_ratio and a > 0 and c > 0 and b + d == 0 {
+    expect under_fixed.1 == :only_events
+  } else {
+    expect under_fixed == effect_or_reason(study, scale, options)
+  }
 }
 
 // Deals the tables into three subgroups, pools them and checks all of the result.
-fn expect_textbook(tables: [(Int, Int, Int, Int)], scale: Scale, chosen: Options) {
+fn expect_textbook(tables: [Cells], scale: Scale, chosen: Options) {
   given = dealt(tables.map(((a, b, c, d)) => from_cells(a, b, c, d)), 3)
   options = Options { ..chosen, model: :mantel_haenszel }
-  fixed = Options { ..chosen, model: :fixed }
-  plain = pool(given.map(study => stand_in(study, scale, options)), scale, fixed) catch failure {
-    expect pool(given, scale, options) fails pooling.NothingToPool { excluded: failure.excluded }
+  var rows = List<Row>(), excluded = List<Excluded>()
+  for position, cells in tables {
+    expect_same_admission(cells, scale, options)
+    if exclusion(cells, scale, options.zero_counts) is some(reason) {
+      excluded.push(Excluded { position, name: given[position].name, reason })
+    } else {
+      rows.push(Row(cells, given[position], scale, options))
+    }
+  }
+
+  if rows.is_empty() {
+    expect pool(given, scale, options) fails failure and failure.excluded == excluded
     return
   }
 
-  rows = plain.weighted.map(study => {
-    (a, b, c, d) = tables[study.position]
-    is_stand_in = study.effect.counts is none
-    Row {
-      a: F64(a),
-      b: F64(b),
-      c: F64(c),
-      d: F64(d),
-      is_treated_full: b == 0,
-      is_control_full: d == 0,
-      own: if is_stand_in {
-        own_effect(given[study.position], scale, options)
-      } else {
-        study.effect
-      },
-      subgroup: study.subgroup,
-    }
-  })
-
   analysis = pool(given, scale, options)
-  expect analysis.excluded == plain.excluded
-  expect_fit(analysis.pooled, plain.pooled, rows, scale)
+  expect analysis.excluded == excluded
+  expect_fit(analysis.pooled, rows, scale, options)
+  expect_studies(analysis, rows, scale, options)
+  expect_subgroups(analysis, rows, scale, options)
+  expect_comparisons(analysis, options)
+}
 
-  weights = textbook(rows, scale, chosen.zero_counts).weights
+fn expect_studies(analysis: Analysis, rows: [Row], scale: Scale, options: Options) {
+  expect analysis.weighted.map(study => study.effect) == rows.map(row => row.own)
+
+  weights = textbook(rows, scale, options.zero_counts).weights
   for i, study in analysis.weighted {
-    expect study.effect == rows[i].own and agrees(study.weight, weights[i])
+    expect agrees(study.weight, weights[i])
     expect study.is_decisive == (shows_effect(study.without) != shows_effect(analysis.pooled))
     expect (study.without is none) == (rows.size == 1)
-    if study.without is some(rest) and plain.weighted[i].without is some(plain_rest) {
-      expect_fit(rest, plain_rest, rows[..i] + rows[i + 1..], scale)
-    }
+    if study.without is some(rest) { expect_fit(rest, rows[..i] + rows[i + 1..], scale, options) }
   }
+}
 
-  expect analysis.subgroups.size == plain.subgroups.size
-  for i, group in analysis.subgroups {
-    members = rows.filter(row => row.subgroup == group.name)
-    expect_fit(group.pooled, plain.subgroups[i].pooled, members, scale)
+fn expect_subgroups(analysis: Analysis, rows: [Row], scale: Scale, options: Options) {
+  expect analysis.subgroups.map(group => group.name)
+    == Set.of(rows.filter_map(row => row.subgroup)).keys()
+  for group in analysis.subgroups {
+    expect_fit(group.pooled, rows.filter(row => row.subgroup == group.name), scale, options)
   }
-
-  expect_comparisons(analysis, fixed)
 }
 
 // They have to be those that a fixed effect makes of the subgroups' results.
-fn expect_comparisons(analysis: pooling.Analysis, fixed: Options) {
+fn expect_comparisons(analysis: Analysis, options: Options) {
   results = analysis.subgroups.map(group => as_estimate(group.name, group.pooled))
-  across = pool(results, :fisher_z, fixed)
+  across = pool(results, :fisher_z, as_fixed(options))
   expect analysis.within_subgroups is none
   expect (analysis.between_subgroups is none) == (results.size < 2)
   if analysis.between_subgroups is some(got) and across.between_subgroups is some(wanted) {
@@ -229,7 +259,7 @@ test "any counts agree with the textbook" (drawn: Several, options: Options) {
 }
 
 // The third and fourth have one correction on record for the estimate, and another for its error.
-const with_zeros: List<(Int, Int, Int, Int)> = [
+const with_zeros: List<Cells> = [
   (6, 294, 0, 100),
   (0, 10, 4, 996),
   (3, 0, 500, 500),
