@@ -82,7 +82,7 @@ fn false_alarm_rate(sizes: [Int], model: Model) -> F64 {
   F64(alarms) / F64(trials)
 }
 
-// The chi-squared test gave over 30% in both settings.
+// The conventional chi-squared test gives over 30% in both settings.
 test "small subgroups that don't differ are seldom said to" {
   model: Model = each(:random, :random_hartung_knapp)
   expect 0.02 <= false_alarm_rate([1, 5], model) <= 0.07

@@ -124,7 +124,7 @@ test "with no study to spare, only a fixed effect compares subgroups" {
   expect rounded(between(pool(given, grams(), Options { model: :fixed })).q) == 24.5
 }
 
-test "Hartung and Knapp's standard errors are widened too" {
+test "a comparison adds the common variance's shortfall to Hartung and Knapp's standard errors" {
   north = in_grams([(0.9, 0.2), (0.7, 0.1)])
   south = in_grams([(-0.4, 0.3), (0.1, 0.05), (0.2, 0.05), (0.9, 0.3)])
   given =

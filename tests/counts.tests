@@ -1,3 +1,4 @@
+// How counts become effects, and how zeros are corrected.
 import pooling { Added, Arm, Correction, Effect, Model, Options, Scale, Study, ZeroCounts, pool }
 import ./helpers {
   bcg_trials, each_count_scale, each_ratio, from_cells, heterogeneity, rounded, trial,
@@ -149,10 +150,11 @@ fn expect_recorded_correction(counts: Table, scale: Scale, policy: ZeroCounts) {
   has_zero = [a, b, c, d].has(0)
   is_ratio = scale is not :risk_difference
   model: Model = each(:random, :mantel_haenszel)
-  keeps_only_events = model is :mantel_haenszel and scale is :log_risk_ratio
+  needs_a_non_event = scale is :log_odds_ratio or (is_ratio and model is not :mantel_haenszel)
   if a + b == 0
       or c + d == 0
-      or (is_ratio and (a + c == 0 or (b + d == 0 and not keeps_only_events)))
+      or (is_ratio and a + c == 0)
+      or (needs_a_non_event and b + d == 0)
       or (has_zero and policy is :exclude) {
     expect effect(study, scale, policy, model) fails _
     return

@@ -1,3 +1,4 @@
+// Numbers at and past the ends of the accepted range.
 import pooling { Analysis, Estimator, Options, Scale, Study, pool }
 import ./helpers {
   ForEstimates, Wild, five_labs, from_wild, grams, heterogeneity, in_grams, models_for_estimates,

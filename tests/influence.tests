@@ -1,3 +1,4 @@
+// Results without a study, and which studies are decisive.
 import pooling { Fit, Options, Study, pool }
 import ./helpers {
   Everyday, ForEstimates, decisive_names, five_labs, fixed, from_everyday, grams, in_grams, rounded,

@@ -1,3 +1,4 @@
+// The range for the next study.
 import pooling { Fit, Interval, Options, pool }
 import ./helpers { Everyday, ForEstimates, five_labs, from_everyday, grams, in_grams, spans }
 

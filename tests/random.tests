@@ -1,3 +1,4 @@
+// Disagreement, the variance between studies and the two random models.
 import pooling { Estimator, Options, Study, pool }
 import ./helpers {
   Everyday, five_labs, from_everyday, grams, heterogeneity, in_grams, spans, weights,
@@ -7,7 +8,7 @@ fn tau_squared(results: [(F64, F64)], estimator: Estimator) -> F64 {
   heterogeneity(pool(in_grams(results), grams(), Options { estimator })).tau_squared
 }
 
-test "disagreement is measured under either model" {
+test "disagreement is measured under fixed and random effects alike" {
   measured = heterogeneity(pool(five_labs(), grams(), Options { model: each(:fixed, :random) }))
   expect measured.q_test.q.is_near(18.032604982, 1e-8)
   expect measured.q_test.degrees_of_freedom == 4

@@ -37,7 +37,7 @@ fn reasons(analysis: Analysis) -> List<Text> {
   analysis.excluded.map(study => "{study.name} {study.reason.name}")
 }
 
-test "the six trials as odds are the same under either correction" {
+test "an uncorrected odds ratio is the same with proportional amounts and with halves" {
   analysis = pool(six_trials(), :log_odds_ratio, each(by_counts, with_halves))
   expect reasons(analysis) == ["F no_events"]
   expect is_ratio(analysis.pooled, 5.33839, 0.62349) and analysis.pooled.correction_fraction is none
@@ -48,7 +48,7 @@ test "the six trials as odds are the same under either correction" {
   expect analysis.weighted[4].without is some(rest) and ratios(rest) == [3.31381, 0.91954, 11.94217]
 }
 
-test "each study's own estimate, and their disagreement, still follow the correction" {
+test "each study's own estimate, and their disagreement, follow the correction" {
   (options, logarithm, added, q) = each(
     (by_counts, 2.21738, Added { treated: 0.75, control: 0.25 }, 3.3487),
     (with_halves, 1.48983, Added { treated: 0.5, control: 0.5 }, 3.1485),
@@ -60,17 +60,17 @@ test "each study's own estimate, and their disagreement, still follow the correc
   expect rounded(heterogeneity(analysis).q_test.q) == q
 }
 
-test "the plain fixed effect still pools the corrected estimates" {
+test "the plain fixed effect pools the corrected estimates" {
   pooled = pool(six_trials(), :log_odds_ratio, Options { model: :fixed }).pooled
   expect ratios(pooled)[0] == 3.53798 and pooled.correction_fraction is none
 }
 
-test "the six trials as risks" {
+test "trials with rare events are pooled as a risk ratio" {
   analysis = pool(six_trials(), :log_risk_ratio, by_counts)
   expect is_ratio(analysis.pooled, 5.28571, 0.62031) and rounded_weights(analysis)[0] == 0.08108
 }
 
-test "the six trials as a risk difference" {
+test "a risk difference weights every trial, even one with no events" {
   analysis = pool(six_trials(), :risk_difference, by_counts)
   expect analysis.weighted.size == 6 and rounded_weights(analysis)[5] == 0.07692
   expect analysis.pooled.estimate.round_to(7) == 0.0115385
@@ -78,7 +78,7 @@ test "the six trials as a risk difference" {
   expect decisive_names(analysis).is_empty()
 }
 
-test "a study that isn't given as counts is excluded, and counts are excluded as ever" {
+test "studies without counts, and zeros with corrections off, each get their own reason" {
   others = [
     Study.estimate("published", :log_odds_ratio, 0.4, 0.2),
     Study.estimate("exact", :log_odds_ratio, 0.4, 0.0),
@@ -166,7 +166,7 @@ test "each subgroup settles its own correction, and they're compared as fixed ef
   expect analysis.within_subgroups is none
 }
 
-test "the trials of the BCG vaccine, which have no zero" {
+test "the trials of the BCG vaccine are pooled on all three scales" {
   expect ratios(pool(bcg_trials(), :log_odds_ratio, by_counts).pooled) == [0.62287, 0.57477, 0.675]
   expect ratios(pool(bcg_trials(), :log_risk_ratio, by_counts).pooled)
     == [0.63527, 0.58813, 0.68618]
@@ -209,7 +209,7 @@ test "no event where twenty were expected shows an effect" {
   expect is_ratio(chosen, 0.02443, 1.41636) and not chosen.fell_back_on_halves
 }
 
-test "the one trial that weakens the evidence isn't decisive" {
+test "among ten trials, the only one with a treated event isn't decisive" {
   analysis = pool(ten_trials(1), :log_odds_ratio, by_counts)
   expect ratios(analysis.pooled)[0] == 0.04905 and decisive_names(analysis).is_empty()
 
@@ -236,7 +236,7 @@ test "a lone study doesn't fall back on halves" {
   expect is_ratio(pooled, 0.04261, 3.32548) and not pooled.fell_back_on_halves
 }
 
-test "a result still falls back on halves when both p-values are too small for a float" {
+test "a result falls back on halves even when both p-values are too small for a float" {
   given = [trial((1000, 1000), (10, 100)), trial((1000, 1000), (1000, 10_000))]
   pooled = pool(given, :log_risk_ratio, by_counts).pooled
   expect pooled.p_value == 0.0 and pooled.fell_back_on_halves and ratios(pooled)[0] == 9.97757
@@ -259,7 +259,7 @@ test "a trial in which everybody was cured counts toward a risk ratio" {
   expect reasons(pool(cured_and_mixed(), :log_risk_ratio, options)) == ["cured zero_count"]
 }
 
-test "it's still left out of odds, and under the other models" {
+test "a trial in which everybody was cured is left out of odds, and of risks by precision" {
   (scale, model): (Scale, Model) =
     each((:log_odds_ratio, each(Model.all)), (:log_risk_ratio, each(models_for_estimates)))
 

@@ -1,3 +1,4 @@
+// Which studies make up each subgroup, and each subgroup's own result.
 import pooling { Options, Study, pool }
 import ./helpers {
   Everyday, ForEstimates, dealt_into, five_labs, from_everyday, grams, heterogeneity, in_grams,
